@@ -1,0 +1,70 @@
+// Decides whose turn it is, by weighted round robin.
+//
+// A round gives each user as many pages as their weight, so `pages_sent / weight` is how many
+// rounds a user has had. The turn goes to whoever has had the fewest.
+
+// The limit is far beyond any printer, and keeps the products below within an Int.
+pub const max_pages = 1_000_000_000
+
+pub type Pages = Int where 1 <= it <= max_pages
+pub type Weight = Int where 1 <= it <= max_pages
+
+pub data Share {
+  user: Text,
+  weight: Weight = 1,
+  // The pages sent since the current round began. Older ones are forgotten, so that nobody can
+  // save up turns by staying away.
+  pages_sent: PagesSent = 0,
+  queue: Deque<Int> = Deque(),  // the ids of the user's waiting jobs, oldest first
+}
+
+// A turn leaves its user with less than a round, plus one job.
+pub type PagesSent = Int where 0 <= it < 2 * max_pages
+
+// Returns the position of the user whose turn it is. In a tie, that's the first of them.
+pub fn next_user(shares: [Share]) -> Size? {
+  claim (result is none) == shares.all(share => share.queue.is_empty())
+  claim if result is some(chosen) { chosen < shares.size and not shares[chosen].queue.is_empty() }
+
+  // Nobody who is waiting has had fewer pages for their weight.
+  claim if result is some(chosen) {
+    every other in shares {
+      other.queue.is_empty()
+        or shares[chosen].pages_sent * other.weight <= other.pages_sent * shares[chosen].weight
+    }
+  }
+
+  var best: Size? = none
+  for position, share in shares {
+    if share.queue.is_empty() { continue }
+    if best is some(leader) and not share.is_behind(shares[leader]) { continue }
+    best = position
+  }
+
+  best
+}
+
+fn Share.is_behind(self, other: Share) -> Bool {
+  @pages_sent * other.weight < other.pages_sent * @weight
+}
+
+// Charges a job to the user whose turn it is. Everyone who is waiting has had at least as many
+// whole rounds as that user, so those rounds are over, and are taken off every count.
+pub fn take_turn(edit shares: [Share], chosen: Size, pages: Pages) {
+  require chosen < shares.size
+
+  // A turn never puts its user more than a round and a job ahead, and always costs them the job.
+  claim pages <= shares[chosen].pages_sent < shares[chosen].weight + pages
+
+  // Nobody pays for another's job.
+  claim every other in 0..shares.size {
+    other == chosen or shares[other].pages_sent <= (old shares)[other].pages_sent
+  }
+
+  rounds = shares[chosen].pages_sent / shares[chosen].weight
+  for edit share in shares {
+    share.pages_sent = max(share.pages_sent - rounds * share.weight, 0)
+  }
+
+  shares[chosen].pages_sent += pages
+}
