@@ -1,0 +1,20 @@
+// Jobs, and the things that happen to them.
+import ./fair_share { Pages, Weight }
+
+// `name` is the name that its file had in the spool folder.
+pub data Job { id: Int, user: Text, name: Text, pages: Pages }
+
+// How a job that was started came to an end.
+pub type Outcome =
+  | printed
+  | exited(code: Int)      // The printer command exited with a code other than 0.
+  | killed(signal: Int)
+  | not_sent(reason: Text)
+  | unknown                // The spooler lost track of it, as in a crash, so it may have printed.
+
+pub type Event =
+  | queued(Job)
+  | started(id: Int)
+  | finished(id: Int, outcome: Outcome)
+  | cancelled(id: Int)
+  | weight_set(user: Text, weight: Weight)

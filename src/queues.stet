@@ -1,0 +1,114 @@
+// The state of the spooler, which only changes by applying an event.
+//
+// A job is waiting, then perhaps printing, and then over, and it never goes back. That's why none
+// is sent twice, or after it was cancelled.
+import ./fair_share { Share }
+import ./jobs { Event, Job }
+
+pub type Queues {
+  pub readonly next_id: Int = 1,
+  pub readonly waiting: Map<Int, Job> = Map(),
+  pub readonly printing: Job? = none,
+  pub readonly shares: List<Share> = [],  // in the order that the users first appeared
+}
+  claim every id, job in @waiting { job.id == id and id < @next_id }
+  claim if @printing is some(job) { job.id < @next_id and not @waiting.has(job.id) }
+
+// The event can't happen in this state.
+pub data Impossible {}
+
+pub fn Queues.new() -> Queues { Queues {} }
+
+// Whether the job has been started or cancelled.
+pub spec fn Queues.has_left(self, id: Int) -> Bool { id < @next_id and not @waiting.has(id) }
+
+pub fn Queues.is_printing(self, id: Int) -> Bool { @printing?.id == id }
+
+// Returns the job to send now: the oldest of the user whose turn it is.
+pub fn Queues.next_job(self) -> Job? {
+  claim if result is some(job) { @allows(:started(job.id)) }
+
+  if @printing is not none { return none }
+  chosen = try fair_share.next_user(@shares)
+  copy @waiting[@shares[chosen].queue[0]]
+}
+
+pub fn Queues.allows(self, event: Event) -> Bool {
+  match event {
+    :queued(job) => job.id == @next_id
+    :started(id) => @printing is none and @waiting.has(id)
+    :finished(id, _) => @is_printing(id)
+    :cancelled(id) => @waiting.has(id)
+    :weight_set(_, _) => true
+  }
+}
+
+pub fn Queues.apply(edit self, event: Event) {
+  claim succeeds == (old self).allows(event)
+  claim if fails { identical(self, old self) }
+
+  // Starting or cancelling a job takes it out of the queue for good, and then it can't be started.
+  claim if succeeds and event is :started(id) | :cancelled(id) { @has_left(id) }
+  claim every id: Int {
+    if (old self).has_left(id) { @has_left(id) and not @allows(:started(id)) }
+  }
+
+  // A job is printing from its start until its outcome, and no other starts in between.
+  claim if succeeds and event is :started(id) { @is_printing(id) }
+  claim if old @printing is some(job) {
+    (@is_printing(job.id) or event is :finished(id, _) and id == job.id)
+      and (fails or event is not :started(_))
+  }
+
+  // A job waits from when it's queued until it's started or cancelled.
+  claim if succeeds and event is :queued(job) { @waiting.get(job.id) == job }
+  claim every id, job in old @waiting {
+    @waiting.get(id) == job or event == :started(id) or event == :cancelled(id)
+  }
+
+  if not @allows(event) { fail Impossible {} }
+  match event {
+    :queued(job) => {
+      // When the printer falls idle nobody is owed a turn, so everyone starts level.
+      if @waiting.is_empty() and @printing is none {
+        for edit share in @shares { share.pages_sent = 0 }
+      }
+
+      position = find_or_add(edit @shares, job.user)
+      @shares[position].queue.push_back(job.id)
+      @waiting[job.id] = job
+      @next_id += 1
+    }
+    :started(id) => {
+      job = @waiting.swap_remove(id) else panic("only a waiting job may start")
+      position = dequeue(edit @shares, job)
+      fair_share.take_turn(edit @shares, position, job.pages)
+      @printing = job
+    }
+    :finished(_, _) => @printing = none
+    :cancelled(id) => {
+      job = @waiting.swap_remove(id) else panic("only a waiting job may be cancelled")
+      _ = dequeue(edit @shares, job)
+    }
+    :weight_set(user, weight) => {
+      position = find_or_add(edit @shares, user)
+      @shares[position].weight = weight
+    }
+  }
+}
+
+fn find_or_add(edit shares: List<Share>, user: Str) -> Size {
+  if shares.find_where(share => share.user == user) is some(position) { return position }
+  shares.push(Share { user })
+  shares.size - 1
+}
+
+// Takes the job out of its user's queue, and returns that user's position.
+fn dequeue(edit shares: [Share], job: Job) -> Size {
+  position = shares.find_where(share => share.user == job.user) else panic("a job has a user")
+  edit queue = shares[position].queue
+
+  // It's nearly always the first, and then a long queue needn't be searched.
+  if queue.first() == job.id { queue.pop_front() } else { queue.retain(id => id != job.id) }
+  position
+}
