@@ -1,4 +1,5 @@
 // Jobs, and the things that happen to them.
+import json { Json }
 import ./fair_share { Pages, Weight }
 
 // `name` is the name that its file had in the spool folder.
@@ -18,3 +19,5 @@ pub type Event =
   | finished(id: Int, outcome: Outcome)
   | cancelled(id: Int)
   | weight_set(user: Text, weight: Weight)
+
+pub Event is Json

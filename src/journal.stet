@@ -1,0 +1,93 @@
+// The file that holds every event, and from which the queues are rebuilt.
+//
+// The spooler and the administrator's commands all add to it. Each locks it, reads what the others
+// have added, and only then decides, so a cancel and a start can't both win. A line is a checksum
+// and a record in JSON.
+import crc
+import io
+import json { Json }
+import ./jobs { Event }
+import ./queues { Queues }
+
+pub data Record { time: Moment, event: Event }
+
+Record is Json { is_saved = true }
+
+pub type Journal {
+  path: Path,
+  pub readonly queues: Queues = Queues.new(),
+  end: Size = 0,  // where the last record that's in `queues` ends
+}
+
+// Carrying on could send a job again, so this needs a person.
+pub data Damaged { path: Text, offset: Size }
+
+pub Damaged is Shown {
+  fn text(self) -> LogLine { "{@path} is damaged at byte {@offset}" }
+}
+
+// Reads the whole journal. `visit` is given each record, and the queues as they were before it.
+pub fn Journal.read(path: Path, visit: fn(Queues, Record)) -> Journal {
+  var journal = Journal { path }
+  file = io.open(path)
+  file.lock(shared: true)
+  journal.catch_up(file, visit)
+  journal
+}
+
+pub fn Journal.open(path: Path) -> Journal {
+  Journal.read(path, (_, _) => {})
+}
+
+// Saves the event that `decide` chooses, if any, and returns it once it's on the disk.
+pub fn Journal.record<E>(edit self, decide: fn(Queues) -> Event? fails E) -> Event? {
+  claim if succeeds and result is not none { last io.Appender.sync returned _ }
+
+  var log = io.open_appender(@path)
+  @catch_up(log.file, (_, _) => {})
+  event = try decide(@queues)
+  if not @queues.allows(event) { panic("the event contradicts the journal") }
+
+  log.cut_to(@end)
+  log.add(encode(Record { time: Clock.now(), event }))
+  log.sync()
+  @queues.apply(event) catch _ { panic("the event was allowed") }
+  @end = log.size
+  event
+}
+
+// Each record is synced before the next is written, so a crash can only spoil the last line. That
+// one was never acted on, and is left for the next `record` to cut off.
+fn Journal.catch_up(edit self, file: io.File, visit: fn(Queues, Record)) {
+  size = file.size()
+  if size < @end { fail Damaged { path: file.name, offset: size } }
+
+  var reader = file.reader(at: @end)
+  while reader.read_until('\n') is some(line) {
+    line_end = @end + line.size + 1
+    if line_end > size { return }
+    body = checked_body(line) else {
+      if line_end == size { return }
+      fail @damage()
+    }
+
+    record = json.decode_saved<Record>(body) catch _ { fail @damage() }
+    visit(@queues, record)
+    @queues.apply(record.event) catch _ { fail @damage() }
+    @end = line_end
+  }
+}
+
+fn Journal.damage(self) -> Damaged { Damaged { path: @path.display(), offset: @end } }
+
+fn checksum(body: [u8]) -> Text { crc.crc32(0, body).hex(8) }
+
+fn encode(record: Record) -> Text {
+  body = json.encode(record)
+  "{checksum(body)} {body}\n"
+}
+
+fn checked_body(line: [u8]) -> [u8]? {
+  (sum, some(body)) = line.cut(' ') else return none
+  if sum == checksum(body).bytes { body } else { none }
+}
