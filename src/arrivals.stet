@@ -1,0 +1,48 @@
+// Tracks which files have been renamed into the spool folder, and are waiting to be taken.
+import unix
+
+pub const temporary_suffix = ".tmp"
+
+// Editors and programs such as rsync give their unfinished files hidden names.
+pub fn is_temporary(name: Str) -> Bool {
+  claim if name.ends_with(".tmp") { result }
+
+  name.ends_with(temporary_suffix) or name.starts_with(".")
+}
+
+pub data Arrival {
+  order: Int,
+  is_being_written: Bool = false,  // It has been written to since it arrived, and not closed.
+}
+
+pub type Arrivals { pub readonly by_name: Map<Text, Arrival> = Map(), count: Int = 0 }
+  claim every name, _ in @by_name { not is_temporary(name) }
+
+pub fn Arrivals.new() -> Arrivals { Arrivals {} }
+
+pub fn Arrivals.note(edit self, change: unix.ChangeKind, name: Str) {
+  // A rename to a final name makes a file arrive, and nothing else does.
+  claim if change is :moved_here and not is_temporary(name) { @by_name.has(name) }
+  claim every other, _ in @by_name {
+    (old @by_name).has(other) or (other == name and change is :moved_here)
+  }
+
+  match change {
+    :moved_here => if not is_temporary(name) {
+      @by_name[name] = Arrival { order: @count }
+      @count += 1
+    }
+    // A file that's created under its final name may be incomplete, even after it's closed.
+    :created | :removed | :moved_away => @forget(name)
+    :written | :closed_after_write => if edit @by_name.get(name) is some(arrival) {
+      arrival.is_being_written = change is :written
+    }
+    :metadata_changed | :unreadable | :events_lost | :watch_ended => {}
+  }
+}
+
+pub fn Arrivals.forget(edit self, name: Str) { @by_name.swap_remove(name) }
+
+pub fn Arrivals.oldest_first(self) -> List<Text> {
+  @by_name.keys().sorted_by(name => @by_name[name].order)
+}
