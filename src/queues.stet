@@ -19,7 +19,7 @@ pub data Impossible {}
 
 pub fn Queues.new() -> Queues { Queues {} }
 
-// Whether the job has been started or cancelled.
+// Whether the job has been started, cancelled or rejected.
 pub spec fn Queues.has_left(self, id: Int) -> Bool { id < @next_id and not @waiting.has(id) }
 
 pub fn Queues.is_printing(self, id: Int) -> Bool { @printing?.id == id }
@@ -36,6 +36,7 @@ pub fn Queues.next_job(self) -> Job? {
 pub fn Queues.allows(self, event: Event) -> Bool {
   match event {
     :queued(job) => job.id == @next_id
+    :rejected(rejection) => rejection.id == @next_id
     :started(id) => @printing is none and @waiting.has(id)
     :finished(id, _) => @is_printing(id)
     :cancelled(id) => @waiting.has(id)
@@ -79,6 +80,7 @@ pub fn Queues.apply(edit self, event: Event) {
       @waiting[job.id] = job
       @next_id += 1
     }
+    :rejected(_) => @next_id += 1
     :started(id) => {
       job = @waiting.swap_remove(id) else panic("only a waiting job may start")
       position = dequeue(edit @shares, job)

@@ -1,0 +1,135 @@
+// Watches incoming/, and turns each file that's renamed into it into a job.
+import file_details
+import file_watch
+import io
+import system
+import tasks
+import unix
+import ./arrivals { Arrivals }
+import ./fair_share { Pages }
+import ./jobs { Event, Job, Rejection }
+import ./journal { Journal }
+import ./owners { FrontEnds }
+import ./pages
+import ./spool { Spool }
+
+// How often to look again at a file that arrived while it was still open for writing.
+const recheck_interval = 1s
+
+type Intake {
+  spool: Spool,
+  journal: Journal,
+  front_ends: FrontEnds,
+  watch: file_watch.TreeWatch,
+  arrivals: Arrivals = Arrivals.new(),
+}
+
+// Runs until the task is canceled.
+pub fn run(folder: Spool, log: Journal, front_ends: FrontEnds) {
+  // The watch starts before the first listing, so that no file can slip in between.
+  watch = file_watch.watch_tree_filtered(folder.incoming(), [], is_subfolder)
+  var intake = Intake { spool: folder, journal: log, front_ends, watch }
+  intake.record_taken_files()
+  intake.list_incoming()
+
+  while not tasks.is_canceled() {
+    if intake.take_arrivals() { continue }
+    intake.note_changes(if intake.arrivals.by_name.is_empty() { forever } else { recheck_interval })
+  }
+}
+
+fn is_subfolder(_path: [u8], is_folder: Bool) -> Bool { is_folder }
+
+fn Intake.note_changes(edit self, wait: Duration) {
+  changes = tasks.limit_waits(wait, () => @watch.next_skipping(is_subfolder)) else return
+  for change in changes {
+    match change.kind {
+      :events_lost => @list_incoming()
+      :watch_ended => fail io.error(@spool.incoming(), :missing)
+      else => @arrivals.note(change.kind, system.decode_file_name(change.name))
+    }
+  }
+}
+
+// Finds the files whose renames weren't seen. A rename sets a file's change time.
+fn Intake.list_incoming(edit self) {
+  var found = List<(system.FileTime, Text)>()
+  for name in io.list_names(@spool.incoming()) {
+    details = file_details.metadata("{@spool.incoming()}/{name}", follow: false) else continue
+    if details.kind is not :folder { found.push((details.changed, name)) }
+  }
+
+  @arrivals = Arrivals.new()
+  for (_, name) in found.sorted() { @arrivals.note(:moved_here, name) }
+}
+
+// Returns whether it took any.
+fn Intake.take_arrivals(edit self) -> Bool {
+  var has_taken = false
+  for name in @arrivals.oldest_first() {
+    // In a long batch, the file may have been replaced by now.
+    @note_changes(1ms)
+    if tasks.is_canceled() { break }
+    if @is_complete(name) {
+      @take_file(name)
+      has_taken = true
+    }
+  }
+
+  has_taken
+}
+
+// Linux only tells root and the file's owner whether it's open for writing. Anyone else has to go
+// by the writes that were seen.
+fn Intake.is_complete(self, name: Str) -> Bool {
+  arrival = @arrivals.by_name.get(name) else return false
+  not (io.is_open_for_writing("{@spool.incoming()}/{name}") else arrival.is_being_written)
+}
+
+fn Intake.take_file(edit self, name: Str) {
+  @arrivals.forget(name)
+  @spool.take_file(name, @journal.queues.next_id) catch e {
+    // One user's file mustn't stop the spooler, but a failing disk has to.
+    if e.reason is not :missing | :denied { fail e }
+    if e.reason is :denied { Log.line("couldn't take {name}: {e.reason}") }
+  }
+
+  @record_taken_files()
+}
+
+// A file is moved first and recorded second, so this also finishes what a crash interrupted.
+fn Intake.record_taken_files(edit self) {
+  while @spool.taken_file(@journal.queues.next_id) is some(name) {
+    event = @examine(@journal.queues.next_id, name)
+    _ = @journal.record(_ => event)
+  }
+}
+
+// The file is only examined after it's moved, when its user can no longer swap it for another.
+fn Intake.examine(self, id: Int, name: Str) -> Event {
+  path: Path = "{@spool.job_folder(id)}/{name}"
+  details = file_details.metadata(path, follow: false) else fail io.error(path, :missing)
+  user = @front_ends.user_for(details.user, name)
+  page_count = @check_document(id, name, details) catch Unfit { reason } {
+    return :rejected(Rejection { id, user, name, reason })
+  }
+
+  :queued(Job { id, user, name, pages: page_count })
+}
+
+type Unfit { reason: Text }
+
+fn Intake.check_document(self, id: Int, name: Str, details: unix.Metadata) -> Pages {
+  if details.kind is not :file { fail Unfit { reason: "it isn't a regular file" } }
+
+  // Anyone may have made the other link, to print a file that isn't theirs.
+  if details.links > 1 { fail Unfit { reason: "it has another hard link" } }
+
+  pages.count(name, @spool.open_document(id, name)) catch e {
+    match e {
+      pages.Problem(problem) => fail Unfit { reason: problem.message }
+      io.Error { reason: :denied, .. } => fail Unfit { reason: "the spooler may not read it" }
+      io.Error(failure) => fail failure
+    }
+  }
+}

@@ -1,0 +1,64 @@
+// The spool folder:
+//
+//     incoming/           where anyone may drop a file
+//     state/journal       every event
+//     state/jobs/ID/NAME  a job's file, moved out of its user's reach
+//     state/lock          held by the running spooler
+import file_details
+import io
+import ./journal { Damaged }
+
+pub type Spool { top: Path }
+
+pub fn Spool.at(top: Path) -> Spool { Spool { top } }
+pub fn Spool.incoming(self) -> Path { "{@top}/incoming" }
+pub fn Spool.journal(self) -> Path { "{@top}/state/journal" }
+pub fn Spool.job_folder(self, id: Int) -> Path { "{@jobs()}/{id}" }
+fn Spool.jobs(self) -> Path { "{@top}/state/jobs" }
+
+// Anyone may add a file, but can't list the folder or touch another's.
+const drop_box_mode = 0o1733
+
+// Makes whatever is missing, and returns the lock. Fails as :busy if another spooler has it.
+pub fn Spool.set_up(self) -> io.Lock {
+  io.make_folders(@top)
+  io.make_private_folders(@jobs())
+  lock = io.lock("{@top}/state/lock", 0s)
+
+  if not io.exists(@journal()) {
+    // A new journal would reuse these jobs' ids, and take their files for new ones.
+    if not io.list_names(@jobs()).is_empty() {
+      fail Damaged { path: @journal().display(), offset: 0 }
+    }
+
+    io.save(@journal(), "")
+  }
+
+  // It only gets its name once it has its mode. An administrator may change that afterward.
+  if not io.exists(@incoming()) {
+    draft: Path = "{@top}/state/incoming"
+    io.make_folders(draft)
+    file_details.chmod(draft, drop_box_mode)
+    io.rename(draft, @incoming())
+  }
+
+  lock
+}
+
+// Moves a file from incoming/ to a job's folder. That's one step, so no crash can lose the file or
+// leave it to be taken twice.
+pub fn Spool.take_file(self, name: Str, id: Int) {
+  io.make_folders(@job_folder(id))
+  io.rename("{@incoming()}/{name}", "{@job_folder(id)}/{name}")
+}
+
+// Returns the name of the file that was taken for this id, if one was.
+pub fn Spool.taken_file(self, id: Int) -> Text? {
+  if not io.exists(@job_folder(id)) { return none }
+  copy io.list_names(@job_folder(id)).first()
+}
+
+// Opens a job's file without following a link, which could lead to a file that its user can't read.
+pub fn Spool.open_document(self, id: Int, name: Str) -> io.File {
+  io.Folder.open_to_read(@job_folder(id)).open(name)
+}
