@@ -20,15 +20,16 @@ type Intake {
   spool: Spool,
   journal: Journal,
   front_ends: FrontEnds,
+  new_job: tasks.Notify,
   watch: file_watch.TreeWatch,
   arrivals: Arrivals = Arrivals.new(),
 }
 
-// Runs until the task is canceled.
-pub fn run(folder: Spool, log: Journal, front_ends: FrontEnds) {
+// Runs until the task is canceled, and wakes `new_job` whenever it has recorded one.
+pub fn run(folder: Spool, log: Journal, front_ends: FrontEnds, new_job: tasks.Notify) {
   // The watch starts before the first listing, so that no file can slip in between.
   watch = file_watch.watch_tree_filtered(folder.incoming(), [], is_subfolder)
-  var intake = Intake { spool: folder, journal: log, front_ends, watch }
+  var intake = Intake { spool: folder, journal: log, front_ends, new_job, watch }
   intake.record_taken_files()
   intake.list_incoming()
 
@@ -102,6 +103,7 @@ fn Intake.record_taken_files(edit self) {
   while @spool.taken_file(@journal.queues.next_id) is some(name) {
     event = @examine(@journal.queues.next_id, name)
     _ = @journal.record(_ => event)
+    @new_job.wake_all()
   }
 }
 

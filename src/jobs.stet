@@ -13,8 +13,20 @@ pub type Outcome =
   | printed
   | exited(code: Int)  // The printer command exited with a code other than 0.
   | killed(signal: Int)
-  | not_sent(reason: Text)
+  | unreadable(reason: Text)
+  | start_failed(reason: Text)
   | unknown  // The spooler lost track of it, as in a crash, so it may have printed.
+
+pub fn Outcome.describe(self) -> Text {
+  match self {
+    :printed => "printed"
+    :exited(code) => "failed: exit code {code}"
+    :killed(signal) => "failed: killed by signal {signal}"
+    :unreadable(reason) => "failed: can't read its file: {reason}"
+    :start_failed(reason) => "failed: can't start the printer command: {reason}"
+    :unknown => "interrupted: it may have printed"
+  }
+}
 
 pub type Event =
   | queued(Job)

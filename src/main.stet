@@ -5,9 +5,11 @@ import io
 import sockets
 import tasks
 import unix
+import ./dispatch
 import ./intake
 import ./journal { Journal }
 import ./owners { FrontEnds }
+import ./printer { Printer }
 import ./reports
 import ./spool { Spool }
 
@@ -18,25 +20,42 @@ data Options {
 }
 
 type Action =
-  | run(RunOptions)  // take jobs from DIR/incoming
+  | run(RunOptions)  // print the jobs that are put in DIR/incoming
   | queues           // list the users and their jobs
 
 data RunOptions {
+  printer: cli.Setting,    // the program that prints a job from its standard input
+  arguments: List<Text>,   // that program's arguments, after --
   front_ends: List<Text>,  // an account that may submit for others, as USER@NAME
 }
 
 Options is cli.Cli { spool as "-s --spool DIR", action as "COMMAND" }
-RunOptions is cli.Cli { front_ends as "--front-end ACCOUNT" }
+
+RunOptions is cli.Cli {
+  printer as "--printer PROGRAM"
+  arguments as "ARGUMENT"
+  front_ends as "--front-end ACCOUNT"
+}
 
 fn run(folder: Spool, options: RunOptions) {
+  device = Printer.find(options.printer.setting(), options.arguments)
   _lock = folder.set_up() catch io.Error { reason: :busy, .. } {
     fail error.other("another spooler is using this folder")
   }
 
   front_ends = FrontEnds { names: options.front_ends, spooler_id: Process.user() }
-  _ = sockets.until_signal([:term, :int, :hup], forever, () => {
-    intake.run(folder, Journal.open(folder.journal()), front_ends)
-  })
+  log = Journal.open(folder.journal())
+  new_job = tasks.Notify.new()
+
+  // The two tasks each have a copy of the journal's state, and meet only at its lock.
+  _ = sockets.until_signal(
+    [:term, :int, :hup],
+    forever,
+    () => tasks.all(
+      () => dispatch.run(folder, log, device, new_job),
+      () => intake.run(folder, log, front_ends, new_job),
+    ),
+  )
 }
 
 fn perform(folder: Spool, action: Action) {

@@ -1,4 +1,5 @@
 // These tests run the real main on a simulated machine.
+import exec { Script }
 import file_details
 import io
 import server/scenarios {
@@ -9,13 +10,17 @@ with scenarios
 
 const accounts = "root:x:0:0\nwww:x:33:33\nann:x:1000:100\nbo:x:1001:100\n"
 const ann = 1000
+const print_time = 1m
 
 fn with_machine(scene: fn()) {
-  scenarios.run(main, autostart: false, files: [("/etc/passwd", accounts)], scene)
+  scenarios.run(main, autostart: false, files: [("/etc/passwd", accounts)], () => {
+    Exec.register("lp", Script { steps: [:sleep(print_time)] })
+    scene()
+  })
 }
 
-fn start_spooler() -> HostProcess {
-  spooler = start_command("-s spool run --front-end www")
+fn start_spooler(program: Str = "lp") -> HostProcess {
+  spooler = start_command("-s spool run --front-end www --printer {program}")
   wait(1s)
   spooler
 }
@@ -58,13 +63,13 @@ test "a file that's renamed into place is queued for its user" {
     submit("bo@forged", owner: ann)
     expect admin("queues").stdout == """
       USER  WEIGHT  JOBS  PAGES
-      ann        1     2      3
+      ann        1     1      1
       bo         1     1    120
 
-      JOB  USER  PAGES  STATE    NAME
-        1  ann       2  waiting  essay
-        3  ann       1  waiting  bo@forged
-        2  bo      120  waiting  bo@thesis.120p.pdf
+      JOB  USER  PAGES  STATE     NAME
+        1  ann       2  printing  essay
+        3  ann       1  waiting   bo@forged
+        2  bo      120  waiting   bo@thesis.120p.pdf
 
       """
     expect read_file("spool/incoming/essay") is none
@@ -124,5 +129,63 @@ test "a second spooler refuses to start" {
     second = start_spooler()
     expect second.exit_code() == 1
     expect second.stderr() == "spooler: another spooler is using this folder\n"
+  })
+}
+
+// The names of the jobs that the printer command has been started for, in order.
+fn sent() -> Text {
+  names =
+    Exec.start_settings.flat_map(start => start.env.filter(entry => entry.name == "SPOOL_NAME"))
+  names.map(entry => copy entry.value).join(" ")
+}
+
+test "a batch doesn't hold up someone who comes later" {
+  with_machine(() => {
+    _ = start_spooler()
+    for name in ["ann@1", "ann@2", "ann@3", "ann@4", "bo@1", "bo@2"] { submit(name) }
+    wait(print_time * 7)
+    expect sent() == "ann@1 bo@1 ann@2 bo@2 ann@3 ann@4"
+  })
+}
+
+test "SIGTERM lets the job that's printing finish, and the next run does the rest" {
+  with_machine(() => {
+    spooler = start_spooler()
+    for name in ["ann@1", "ann@2"] { submit(name) }
+    stop(spooler)
+    expect sent() == "ann@1" and spooler.stderr() == "job 1 of ann: printed\n"
+    _ = start_spooler()
+    expect sent() == "ann@1 ann@2"
+  })
+}
+
+test "a job that was printing when the spooler was killed isn't sent again" {
+  with_machine(() => {
+    first = start_spooler()
+    for name in ["ann@1", "ann@2"] { submit(name) }
+    first.signal(:kill)
+    second = start_spooler()
+    expect sent() == "ann@1 ann@2"
+    expect second.stderr() == "job 1 of ann: interrupted: it may have printed\n"
+  })
+}
+
+test "a printer command that's missing is refused before any job is taken" {
+  with_machine(() => {
+    stop(start_spooler())
+    submit("ann@1")
+    Exec.only_scripts = true
+    expect start_spooler("typo").exit_code() == 1
+    expect read_file("spool/incoming/ann@1") is not none
+  })
+}
+
+test "a printer command that stops being runnable fails one job, and leaves the rest queued" {
+  with_machine(() => {
+    spooler = start_spooler()
+    for name in ["ann@1", "ann@2", "ann@3"] { submit(name) }
+    Exec.register("lp", Script { runnable: false })
+    expect spooler.wait_for_exit(print_time) == 1
+    expect admin("queues").stdout.ends_with("NAME\n  3  ann       1  waiting  ann@3\n")
   })
 }

@@ -17,8 +17,12 @@ await() {
 shows() { spooler "$1" | grep -q -- "$2"; }
 submit() { echo "$1" > spool/incoming/draft.tmp && mv spool/incoming/draft.tmp "spool/incoming/$1"; }
 
+# This printer logs each job and its text, and is jammed while there's a file named jam.
+printer='echo "$SPOOL_JOB $SPOOL_USER $SPOOL_PAGES $(cat | xargs)" >> paper
+  while [ -e jam ]; do sleep 0.05; done'
+
 start() {
-  "$PROGRAM" --spool spool run 2>> log &
+  "$PROGRAM" --spool spool run --printer sh -- -c "$printer" 2>> log &
   pid=$!
   await test -d spool/incoming
 }
@@ -27,7 +31,7 @@ trap 'kill -9 $pid 2> /dev/null || true' EXIT
 start
 [ "$(stat -c %a spool/incoming spool/state | xargs)" = "1733 700" ] || fail "wrong modes"
 submit ann@first
-await shows queues ann@first
+await grep -x '1 ann 1 ann@first' paper
 
 # None of these is complete: a temporary name, a file written in place, and one that's still open.
 echo draft > spool/incoming/ann@draft.tmp
@@ -36,13 +40,13 @@ exec 3> spool/incoming/open.tmp
 echo half >&3
 mv spool/incoming/open.tmp spool/incoming/ann@open
 submit ann@second
-await shows queues ann@second
+await grep -x '2 ann 1 ann@second' paper
 for name in draft.tmp in-place open; do
   [ -f "spool/incoming/ann@$name" ] || fail "$name was taken"
 done
 echo whole >&3
 exec 3>&-
-await shows queues ann@open
+await grep -x '3 ann 1 half whole' paper
 
 kill $pid
 wait $pid

@@ -1,0 +1,52 @@
+// Sends the queued jobs to the printer, one at a time.
+import error
+import system
+import tasks
+import ./jobs { Job, Outcome }
+import ./journal { Journal }
+import ./printer { Printer }
+import ./spool { Spool }
+
+// Runs until the task is canceled, and then finishes the job that's printing.
+pub fn run(folder: Spool, take log: Journal, device: Printer, new_job: tasks.Notify) {
+  // An earlier run died during this job. Some of it may be on paper, so it isn't sent again.
+  if copy log.queues.printing is some(job) { record_outcome(edit log, job, :unknown) }
+
+  while not tasks.is_canceled() {
+    new_job.watch(watch => {
+      has_printed = tasks.uncanceled(forever, () => print_next(folder, edit log, device))
+      if not has_printed { _ = watch.wait() }
+    })
+  }
+}
+
+// Returns false if nothing was queued.
+fn print_next(folder: Spool, edit log: Journal, device: Printer) -> Bool {
+  // A job is only sent once its start is on the disk, and then its outcome is recorded.
+  claim Printer.send.calls.size <= 1
+  claim before Printer.send(_, _, sent) { last record_start returned some(job) and job == sent }
+  claim if succeeds {
+    after Printer.send(_, _, sent) returned outcome { record_outcome(_, sent, outcome) returned _ }
+  }
+
+  job = record_start(edit log) else return false
+  outcome = device.send(folder, job)
+  record_outcome(edit log, job, outcome)
+
+  // The next job would fail in the same way, so it stays queued for a later run.
+  if outcome is :start_failed(_) {
+    fail error.other("stopping, since the printer command didn't start")
+  }
+
+  true
+}
+
+fn record_start(edit log: Journal) -> Job? {
+  _ = try log.record(queues => queues.next_job().map(job => :started(job.id)))
+  copy log.queues.printing
+}
+
+fn record_outcome(edit log: Journal, job: Job, outcome: Outcome) {
+  _ = log.record(_ => :finished(job.id, outcome))
+  Log.line("job {job.id} of {job.user}: {system.unquoted_line(outcome.describe())}")
+}

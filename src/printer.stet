@@ -1,0 +1,55 @@
+// Runs the printer command.
+import error
+import exec
+import system
+import ./jobs { Job, Outcome }
+import ./spool { Spool }
+
+pub type Printer { command: Command }
+
+// Checks for the program now, so that a typing mistake doesn't cost anyone a job.
+pub fn Printer.find(program: Setting, arguments: [Text]) -> Printer {
+  command = exec.any_program(program, arguments)
+  exec.check_exists(command) catch e { fail error.other("can't run {program}: {e}") }
+  Printer { command }
+}
+
+// Gives the job's file to the command as its standard input, and waits for it to end.
+pub fn Printer.send(self, folder: Spool, job: Job) -> Outcome {
+  claim exec.start.calls.size <= 1
+
+  document = folder.open_document(job.id, job.name) catch e { return :unreadable("{e.reason}") }
+  input = match Exec.from_file(document.handle, 0) {
+    :ok(stream) => stream
+    :failed(reason) => return :start_failed("{reason}")
+  }
+
+  options = exec.Start {
+    input: :conn(input.id()),
+    output: :inherit,
+    error: :inherit,
+    // The job lasts until all that the command started has ended, so two jobs never overlap.
+    group: :tree(forever),
+    env: [
+      exec.Variable { name: "SPOOL_JOB", value: "{job.id}" },
+      exec.Variable { name: "SPOOL_USER", value: job.user },
+      exec.Variable { name: "SPOOL_NAME", value: job.name },
+      exec.Variable { name: "SPOOL_PAGES", value: "{job.pages}" },
+    ],
+  }
+
+  match exec.start(@command, options) {
+    :started(child) => outcome_of(exec.wait_for_end(child))
+    :not_runnable => :start_failed("it isn't a program")
+    :failed(reason) => :start_failed("{reason}")
+  }
+}
+
+fn outcome_of(ending: exec.StopResult) -> Outcome {
+  match ending {
+    :exited(0) => :printed
+    :exited(code) => :exited(code)
+    :killed(signal) => :killed(signal)
+    :gone | :timed_out => :unknown
+  }
+}
