@@ -32,6 +32,7 @@ fn print_next(folder: Spool, edit log: Journal, device: Printer) -> Bool {
   job = record_start(edit log) else return false
   outcome = device.send(folder, job)
   record_outcome(edit log, job, outcome)
+  if outcome is :printed { folder.discard(job.id) }
 
   // The next job would fail in the same way, so it stays queued for a later run.
   if outcome is :start_failed(_) {

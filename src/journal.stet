@@ -72,8 +72,9 @@ fn Journal.catch_up(edit self, file: io.File, visit: fn(Queues, Record)) {
     }
 
     record = json.decode_saved<Record>(body) catch _ { fail @damage() }
+    if not @queues.allows(record.event) { fail @damage() }
     visit(@queues, record)
-    @queues.apply(record.event) catch _ { fail @damage() }
+    @queues.apply(record.event) catch _ { panic("the event was allowed") }
     @end = line_end
   }
 }

@@ -22,6 +22,7 @@ data Options {
 type Action =
   | run(RunOptions)  // print the jobs that are put in DIR/incoming
   | queues           // list the users and their jobs
+  | history          // list each job's outcome
 
 data RunOptions {
   printer: cli.Setting,    // the program that prints a job from its standard input
@@ -44,7 +45,7 @@ fn run(folder: Spool, options: RunOptions) {
   }
 
   front_ends = FrontEnds { names: options.front_ends, spooler_id: Process.user() }
-  log = Journal.open(folder.journal())
+  log = folder.recover()
   new_job = tasks.Notify.new()
 
   // The two tasks each have a copy of the journal's state, and meet only at its lock.
@@ -62,6 +63,11 @@ fn perform(folder: Spool, action: Action) {
   match action {
     :run(options) => run(folder, options)
     :queues => io.write_stdout(reports.queue_tables(Journal.open(folder.journal()).queues))
+    :history => {
+      var history = reports.History.new()
+      _ = Journal.read(folder.journal(), (before, record) => history.add(before, record))
+      io.write_stdout(history.text())
+    }
   }
 }
 

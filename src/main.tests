@@ -3,7 +3,8 @@ import exec { Script }
 import file_details
 import io
 import server/scenarios {
-  CommandResult, HostProcess, main_host, read_file, run_command, start_command, wait, write_file,
+  CommandResult, HostProcess, main_host, read_file, remove_file, run_command, start_command, wait,
+  write_file,
 }
 
 with scenarios
@@ -187,5 +188,59 @@ test "a printer command that stops being runnable fails one job, and leaves the 
     Exec.register("lp", Script { runnable: false })
     expect spooler.wait_for_exit(print_time) == 1
     expect admin("queues").stdout.ends_with("NAME\n  3  ann       1  waiting  ann@3\n")
+  })
+}
+
+test "the history has each job's outcome, and only a printed job's file is removed" {
+  with_machine(() => {
+    spooler = start_spooler()
+    submit("ann@good")
+    submit("ann@jams")
+    submit("ann@lost")
+    submit("bo@empty", "")
+    submit("bo@a.pdf", "%PDF")
+    Exec.register("lp", Script { code: 3 })
+    remove_file("spool/state/jobs/3/ann@lost")
+    wait(print_time)
+    stop(spooler)
+    expect admin("history").stdout == """
+      JOB  USER  PAGES  ENDED                 NAME      OUTCOME
+        4  bo        -  2027-03-01T09:00:04Z  bo@empty  rejected: it's empty
+        5  bo        -  2027-03-01T09:00:05Z  bo@a.pdf  rejected: it isn't plain text, so its name needs a page count, as in thesis.12p.pdf
+        1  ann       1  2027-03-01T09:01:01Z  ann@good  printed
+        2  ann       1  2027-03-01T09:01:01Z  ann@jams  failed: exit code 3
+        3  ann       1  2027-03-01T09:01:01Z  ann@lost  failed: can't read its file: no such file or folder
+
+      """
+    expect read_file("spool/state/jobs/1/ann@good") is none
+    expect read_file("spool/state/jobs/2/ann@jams") is not none
+  })
+}
+
+test "a link is rejected, and a folder is left alone" {
+  with_machine(() => {
+    stop(start_spooler())
+    write_file("spool/secret", "secret")
+    write_file("spool/incoming/album/photo", "photo")
+    as_user(() => {
+      file_details.make_symlink("../secret", incoming("soft"))
+      file_details.make_hard_link("spool/secret", incoming("hard"))
+    })
+
+    _ = start_spooler()
+    history = admin("history").stdout
+    expect history.contains("soft  rejected: it isn't a regular file")
+    expect history.contains("hard  rejected: it has another hard link")
+    expect sent() == "" and read_file("spool/incoming/album/photo") == "photo"
+  })
+}
+
+test "it won't start without the journal of the jobs that it holds" {
+  with_machine(() => {
+    spooler = start_spooler()
+    submit("empty", "")
+    stop(spooler)
+    remove_file("spool/state/journal")
+    expect start_spooler().exit_code() == 1
   })
 }

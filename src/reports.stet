@@ -1,6 +1,8 @@
 // The tables that an administrator sees.
+import time
 import unicode
 import ./jobs { Job }
+import ./journal { Record }
 import ./queues { Queues }
 
 // Lists each user's weight and totals, and then the jobs, with each user's in order.
@@ -26,3 +28,31 @@ pub fn queue_tables(state: Queues) -> Text {
 fn job_row(job: Job, status: Str) -> List<Text> {
   ["{job.id}", job.user, "{job.pages}", status, job.name]
 }
+
+// The jobs that are over, in the order that they ended.
+pub type History { rows: List<List<Text>> }
+
+pub fn History.new() -> History {
+  History { rows: [["JOB", "USER", "PAGES", "ENDED", "NAME", "OUTCOME"]] }
+}
+
+// `before` is the state that the record was applied to.
+pub fn History.add(edit self, before: Queues, record: Record) {
+  ended = time.Timestamp.of(record.time).format_fixed(0)
+  match record.event {
+    :finished(_, outcome) => {
+      job = before.printing else panic("only a job that's printing can finish")
+      @add_job(job, ended, outcome.describe())
+    }
+    :cancelled(id) => @add_job(before.waiting[id], ended, "cancelled")
+    :rejected(file) =>
+      @rows.push(["{file.id}", file.user, "-", ended, file.name, "rejected: {file.reason}"])
+    :queued(_) | :started(_) | :weight_set(_, _) => {}
+  }
+}
+
+fn History.add_job(edit self, job: Job, ended: Str, outcome: Str) {
+  @rows.push(["{job.id}", job.user, "{job.pages}", ended, job.name, outcome])
+}
+
+pub fn History.text(self) -> Text { unicode.format_table(@rows, [:right, :left, :right]) }

@@ -6,7 +6,7 @@
 //     state/lock          held by the running spooler
 import file_details
 import io
-import ./journal { Damaged }
+import ./journal { Damaged, Journal }
 
 pub type Spool { top: Path }
 
@@ -61,4 +61,20 @@ pub fn Spool.taken_file(self, id: Int) -> Text? {
 // Opens a job's file without following a link, which could lead to a file that its user can't read.
 pub fn Spool.open_document(self, id: Int, name: Str) -> io.File {
   io.Folder.open_to_read(@job_folder(id)).open(name)
+}
+
+// Removes the file of a job that was printed or cancelled. Those of other jobs are kept, since they
+// may be someone's only copy. If this fails or a crash undoes it, `recover` does it again.
+pub fn Spool.discard(self, id: Int) {
+  io.remove_tree(@job_folder(id), durable: false) catch e { Log.line("couldn't remove {e}") }
+}
+
+// Reads the journal, and discards the files that an earlier run didn't get to.
+pub fn Spool.recover(self) -> Journal {
+  present = Set.of(io.list_names(@jobs()))
+  Journal.read(@journal(), (_, record) => {
+    if record.event is :finished(id, :printed) | :cancelled(id) and present.has("{id}") {
+      @discard(id)
+    }
+  })
 }
