@@ -5,7 +5,9 @@ import io
 import sockets
 import tasks
 import unix
+import ./admin
 import ./dispatch
+import ./fair_share { Weight }
 import ./intake
 import ./journal { Journal }
 import ./owners { FrontEnds }
@@ -20,9 +22,14 @@ data Options {
 }
 
 type Action =
-  | run(RunOptions)  // print the jobs that are put in DIR/incoming
-  | queues           // list the users and their jobs
-  | history          // list each job's outcome
+  | run(RunOptions)                         // print the jobs that are put in DIR/incoming
+  | queues                                  // list the users and their jobs
+  | history                                 // list each job's outcome
+  | cancel(jobs: JobIds)                    // cancel jobs that are waiting
+  | weight(user: UserName, weight: Weight)  // set a user's weight, which starts at 1
+
+type JobIds = List<Int> where it.size > 0
+type UserName = Text where not it.is_empty(), "can't be empty"
 
 data RunOptions {
   printer: cli.Setting,    // the program that prints a job from its standard input
@@ -59,7 +66,19 @@ fn run(folder: Spool, options: RunOptions) {
   )
 }
 
-fn perform(folder: Spool, action: Action) {
+// A job that can't be cancelled doesn't stop the rest, since one of a batch is often printing.
+fn cancel_jobs(folder: Spool, ids: [Int]) -> u8 {
+  var log = folder.recover(), exit_code: u8 = 0
+  for id in ids {
+    admin.cancel(folder, edit log, id) catch admin.Refusal(refusal) {
+      exit_code = io.report(1, "spooler: can't cancel job {id}: {refusal.message}")
+    }
+  }
+
+  exit_code
+}
+
+fn perform(folder: Spool, action: Action) -> u8 {
   match action {
     :run(options) => run(folder, options)
     :queues => io.write_stdout(reports.queue_tables(Journal.open(folder.journal()).queues))
@@ -68,14 +87,17 @@ fn perform(folder: Spool, action: Action) {
       _ = Journal.read(folder.journal(), (before, record) => history.add(before, record))
       io.write_stdout(history.text())
     }
+    :cancel(ids) => return cancel_jobs(folder, ids)
+    :weight(user, weight) => {
+      var log = Journal.open(folder.journal())
+      admin.set_weight(edit log, user, weight)
+    }
   }
+
+  0
 }
 
 fn main() -> u8 {
   options = cli.read<Options>("spooler") catch e { return cli.report(e) }
-  perform(Spool.at(options.spool.path()), options.action) catch e {
-    return io.report(1, "spooler: {e}")
-  }
-
-  0
+  perform(Spool.at(options.spool.path()), options.action) catch e { io.report(1, "spooler: {e}") }
 }

@@ -3,8 +3,8 @@ import exec { Script }
 import file_details
 import io
 import server/scenarios {
-  CommandResult, HostProcess, main_host, read_file, remove_file, run_command, start_command, wait,
-  write_file,
+  CommandResult, HostProcess, check_all_or_nothing, check_concurrent, main_host, read_file,
+  remove_file, run_command, start_command, wait, write_file,
 }
 
 with scenarios
@@ -242,5 +242,74 @@ test "it won't start without the journal of the jobs that it holds" {
     stop(spooler)
     remove_file("spool/state/journal")
     expect start_spooler().exit_code() == 1
+  })
+}
+
+test "a new weight counts from the next turn, and outlasts a restart" {
+  with_machine(() => {
+    spooler = start_spooler()
+    for user in ["ann", "bo"] {
+      for number in 1..=5 { submit("{user}@{number}") }
+    }
+
+    expect admin("weight bo 2") == CommandResult {}
+    wait(print_time * 3)
+    stop(spooler)
+    _ = start_spooler()
+    wait(print_time * 6)
+    expect sent() == "ann@1 bo@1 bo@2 ann@2 bo@3 bo@4 ann@3 bo@5 ann@4 ann@5"
+  })
+}
+
+test "only a job that's waiting can be cancelled, and then it's never sent" {
+  with_machine(() => {
+    _ = start_spooler()
+    for name in ["ann@1", "ann@2", "ann@3"] { submit(name) }
+    refusals = """
+      spooler: can't cancel job 1: it has already been sent to the printer
+      spooler: can't cancel job 2: it's already over, and the history says how it ended
+      spooler: can't cancel job 4: there's no such job
+
+      """
+    expect admin("cancel 1 2 2 4") == CommandResult { exit_code: 1, stderr: refusals }
+    wait(print_time * 3)
+    expect sent() == "ann@1 ann@3" and admin("history").stdout.contains("ann@2  cancelled")
+    expect read_file("spool/state/jobs/2/ann@2") is none
+  })
+}
+
+test "a wrong command line exits with 2, and a wrong folder with 1" {
+  with_machine(() => {
+    for command in ["weight bo 0", "weight bo 1000000001", "cancel", "cancel one", "run"] {
+      expect admin(command).exit_code == 2
+    }
+
+    for command in ["queues", "history", "cancel 1", "weight bo 2"] {
+      expect admin(command).exit_code == 1
+    }
+  })
+}
+
+// Leaves the spooler stopped, with jobs 2 and 3 waiting.
+fn leave_jobs_waiting() {
+  spooler = start_spooler()
+  for name in ["ann@1", "ann@2", "bo@3"] { submit(name) }
+  stop(spooler)
+}
+
+test "two administrators at once act as if one came after the other" {
+  with_machine(() => {
+    leave_jobs_waiting()
+    first = each("cancel 2", "weight bo 5", "queues")
+    second = each("cancel 2", "weight bo 7")
+    check_concurrent("-s spool {first}", "-s spool {second}", reads: ["-s spool queues"])
+  })
+}
+
+test "whatever fails, an administrator's change is made in full or not at all" {
+  with_machine(() => {
+    leave_jobs_waiting()
+    command = each("cancel 2", "weight bo 5")
+    check_all_or_nothing("-s spool {command}", reads: ["-s spool queues"])
   })
 }

@@ -64,9 +64,9 @@ pub fn Spool.open_document(self, id: Int, name: Str) -> io.File {
 }
 
 // Removes the file of a job that was printed or cancelled. Those of other jobs are kept, since they
-// may be someone's only copy. If this fails or a crash undoes it, `recover` does it again.
+// may be someone's only copy. If this fails or a crash comes first, `recover` does it again.
 pub fn Spool.discard(self, id: Int) {
-  io.remove_tree(@job_folder(id), durable: false) catch e { Log.line("couldn't remove {e}") }
+  io.remove_tree(@job_folder(id)) catch e { Log.line("couldn't remove {e}") }
 }
 
 // Reads the journal, and discards the files that an earlier run didn't get to.
