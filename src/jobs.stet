@@ -13,6 +13,7 @@ pub type Outcome =
   | printed
   | exited(code: Int)  // The printer command exited with a code other than 0.
   | killed(signal: Int)
+  | timed_out
   | unreadable(reason: Text)
   | start_failed(reason: Text)
   | unknown  // The spooler lost track of it, as in a crash, so it may have printed.
@@ -22,6 +23,7 @@ pub fn Outcome.describe(self) -> Text {
     :printed => "printed"
     :exited(code) => "failed: exit code {code}"
     :killed(signal) => "failed: killed by signal {signal}"
+    :timed_out => "failed: it took too long"
     :unreadable(reason) => "failed: can't read its file: {reason}"
     :start_failed(reason) => "failed: can't start the printer command: {reason}"
     :unknown => "interrupted: it may have printed"

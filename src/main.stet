@@ -35,7 +35,10 @@ data RunOptions {
   printer: cli.Setting,    // the program that prints a job from its standard input
   arguments: List<Text>,   // that program's arguments, after --
   front_ends: List<Text>,  // an account that may submit for others, as USER@NAME
+  timeout: Timeout?,       // stop a job that takes longer than this
 }
+
+type Timeout = Duration where it > 0s, "has to be above 0"
 
 Options is cli.Cli { spool as "-s --spool DIR", action as "COMMAND" }
 
@@ -43,10 +46,11 @@ RunOptions is cli.Cli {
   printer as "--printer PROGRAM"
   arguments as "ARGUMENT"
   front_ends as "--front-end ACCOUNT"
+  timeout as "--timeout DURATION"
 }
 
 fn run(folder: Spool, options: RunOptions) {
-  device = Printer.find(options.printer.setting(), options.arguments)
+  device = Printer.find(options.printer.setting(), options.arguments, options.timeout else forever)
   _lock = folder.set_up() catch io.Error { reason: :busy, .. } {
     fail error.other("another spooler is using this folder")
   }

@@ -21,7 +21,7 @@ fn with_machine(scene: fn()) {
 }
 
 fn start_spooler(program: Str = "lp") -> HostProcess {
-  spooler = start_command("-s spool run --front-end www --printer {program}")
+  spooler = start_command("-s spool run --front-end www --printer {program} --timeout 10m")
   wait(1s)
   spooler
 }
@@ -168,6 +168,16 @@ test "a job that was printing when the spooler was killed isn't sent again" {
     second = start_spooler()
     expect sent() == "ann@1 ann@2"
     expect second.stderr() == "job 1 of ann: interrupted: it may have printed\n"
+  })
+}
+
+test "a printer command that hangs is stopped, and the next job goes ahead" {
+  with_machine(() => {
+    Exec.register_once("lp", Script { steps: [:sleep(24h)], ignores_signals: true })
+    spooler = start_spooler()
+    for name in ["ann@1", "ann@2"] { submit(name) }
+    wait(12m)
+    expect spooler.stderr() == "job 1 of ann: failed: it took too long\njob 2 of ann: printed\n"
   })
 }
 

@@ -2,16 +2,24 @@
 import error
 import exec
 import system
+import tasks
 import ./jobs { Job, Outcome }
 import ./spool { Spool }
 
-pub type Printer { command: Command }
+// How long a command that has timed out gets to clean up, between SIGTERM and SIGKILL.
+const grace = 5s
+
+pub type Printer { command: Command, time_limit: Duration }
 
 // Checks for the program now, so that a typing mistake doesn't cost anyone a job.
-pub fn Printer.find(program: Setting, arguments: [Text]) -> Printer {
+pub fn Printer.find(
+  program: Setting,
+  arguments: [Text],
+  time_limit: Duration = forever,
+) -> Printer {
   command = exec.any_program(program, arguments)
   exec.check_exists(command) catch e { fail error.other("can't run {program}: {e}") }
-  Printer { command }
+  Printer { command, time_limit }
 }
 
 // Gives the job's file to the command as its standard input, and waits for it to end.
@@ -39,17 +47,21 @@ pub fn Printer.send(self, folder: Spool, job: Job) -> Outcome {
   }
 
   match exec.start(@command, options) {
-    :started(child) => outcome_of(exec.wait_for_end(child))
+    :started(child) => @wait_for(child)
     :not_runnable => :start_failed("it isn't a program")
     :failed(reason) => :start_failed("{reason}")
   }
 }
 
-fn outcome_of(ending: exec.StopResult) -> Outcome {
-  match ending {
+fn Printer.wait_for(self, child: exec.Child) -> Outcome {
+  match tasks.limit_waits(@time_limit, () => exec.wait_for_end(child)) {
     :exited(0) => :printed
     :exited(code) => :exited(code)
     :killed(signal) => :killed(signal)
-    :gone | :timed_out => :unknown
+    :gone => :unknown
+    :timed_out => {
+      _ = exec.stop(child, :term, grace)
+      :timed_out
+    }
   }
 }
