@@ -10,7 +10,9 @@ import ./spool { Spool }
 // Runs until the task is canceled, and then finishes the job that's printing.
 pub fn run(folder: Spool, take log: Journal, device: Printer, new_job: tasks.Notify) {
   // An earlier run died during this job. Some of it may be on paper, so it isn't sent again.
-  if copy log.queues.printing is some(job) { record_outcome(edit log, job, :unknown) }
+  if copy log.queues.printing is some(job) {
+    tasks.uncanceled(forever, () => record_outcome(edit log, job, :unknown))
+  }
 
   while not tasks.is_canceled() {
     new_job.watch(watch => {

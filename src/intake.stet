@@ -27,15 +27,22 @@ type Intake {
 
 // Runs until the task is canceled, and wakes `new_job` whenever it has recorded one.
 pub fn run(folder: Spool, log: Journal, front_ends: FrontEnds, new_job: tasks.Notify) {
-  // The watch starts before the first listing, so that no file can slip in between.
-  watch = file_watch.watch_tree_filtered(folder.incoming(), [], is_subfolder)
-  var intake = Intake { spool: folder, journal: log, front_ends, new_job, watch }
-  intake.record_taken_files()
-  intake.list_incoming()
+  {
+    // The watch starts before the first listing, so that no file can slip in between.
+    watch = file_watch.watch_tree_filtered(folder.incoming(), [], is_subfolder)
+    var intake = Intake { spool: folder, journal: log, front_ends, new_job, watch }
+    intake.serve()
+  } catch io.Error { reason: :canceled, .. } {}  // The next run finishes what was interrupted.
+}
 
+fn Intake.serve(edit self) {
+  id = @journal.queues.next_id
+  if @spool.taken_file(id) is some(name) { @spool.finish_taking(name, id) }
+  @record_taken_files()
+  @list_incoming()
   while not tasks.is_canceled() {
-    if intake.take_arrivals() { continue }
-    intake.note_changes(if intake.arrivals.by_name.is_empty() { forever } else { recheck_interval })
+    if @take_arrivals() { continue }
+    @note_changes(if @arrivals.by_name.is_empty() { forever } else { recheck_interval })
   }
 }
 

@@ -41,14 +41,21 @@ pub fn Journal.open(path: Path) -> Journal {
 
 // Saves the event that `decide` chooses, if any, and returns it once it's on the disk.
 pub fn Journal.record<E>(edit self, decide: fn(Queues) -> Event? fails E) -> Event? {
-  claim if succeeds and result is not none { last io.Appender.sync returned _ }
+  claim if succeeds and result is not none { io.Appender.add returned _ }
+  claim if succeeds {
+    after io.Appender.add(_, _) returned _ { io.Appender.sync returned _ }
+  }
 
   var log = io.open_appender(@path)
   @catch_up(log.file, (_, _) => {})
+  log.cut_to(@end)
+
+  // A writer that was killed may not have synced its record, and nothing may build on it until
+  // then.
+  log.sync()
   event = try decide(@queues)
   if not @queues.allows(event) { panic("the event contradicts the journal") }
 
-  log.cut_to(@end)
   log.add(encode(Record { time: Clock.now(), event }))
   log.sync()
   @queues.apply(event) catch _ { panic("the event was allowed") }

@@ -45,6 +45,15 @@ test "a record that a crash cut short is dropped, and then written over" {
   expect saved_ids() == [1, 2, 3]
 }
 
+test "a record that a killed writer didn't sync is synced before anything is decided" {
+  var journal = journal_of(1)
+  line = encode(Record { time: Clock.now(), event: :cancelled(1) })
+  io.open_to_write("journal").add(line)
+  _ = journal.record(_ => none)
+  Disk.restart(each(0..10))
+  expect saved_ids() == []
+}
+
 test "damage before the last line is refused" {
   first_end = journal_of(1).end
   _ = journal_of(2)

@@ -323,3 +323,69 @@ test "whatever fails, an administrator's change is made in full or not at all" {
     check_all_or_nothing("-s spool {command}", reads: ["-s spool queues"])
   })
 }
+
+// Runs a spooler with no faults until it has dealt with everything, and checks the rules that have
+// to hold whatever came before.
+fn check_every_job_is_accounted_for(names: [Str]) {
+  spooler = start_spooler()
+  wait(print_time * (names.size + 1))
+  stop(spooler)
+
+  history = admin("history").stdout
+  expect history.lines().size == names.size + 1
+  for name in names {
+    times_sent = sent().count(name)
+    expect history.count(name) == 1 and times_sent <= 1
+    if history.contains("{name}  printed") { expect times_sent == 1 }
+    expect not history.contains("{name}  rejected")
+    if history.contains("{name}  cancelled") { expect times_sent == 0 }
+  }
+}
+
+test "whatever fails, no job is lost, sent twice or sent after it was cancelled" {
+  set_time_limit(300s)
+  with_machine(() => {
+    leave_jobs_waiting()
+    submit("bo@44")
+    is_cancelled = simulate(() => {
+      spooler = start_spooler()
+      cancel = admin("cancel 2")
+      wait(print_time)
+      spooler.signal(:term)
+      _ = spooler.wait_for_exit(1h)
+      cancel.exit_code == 0
+    })
+
+    check_every_job_is_accounted_for(["ann@1", "ann@2", "bo@3", "bo@44"])
+    if is_cancelled { expect not sent().contains("ann@2") }
+  })
+}
+
+test "when a cancel races with the job's start, exactly one of them wins" {
+  with_machine(() => {
+    leave_jobs_waiting()
+    delay = each(0..40) * 1ms
+    spooler = start_command("-s spool run --printer lp")
+    wait(delay)
+    is_cancelled = admin("cancel 3").exit_code == 0
+    wait(print_time * 3)
+    stop(spooler)
+    expect sent().contains("bo@3") != is_cancelled
+  })
+}
+
+test "SIGTERM while a file is being taken is a clean stop, and doesn't lose it" {
+  with_machine(() => {
+    spooler = start_spooler()
+    delay = each(0..30) * 1ms
+    as_user(() => {
+      io.save(incoming("draft.tmp"), "hello")
+      io.rename(incoming("draft.tmp"), incoming("ann@1"), durable: false)
+    })
+
+    wait(delay)
+    stop(spooler)
+    check_every_job_is_accounted_for(["ann@1"])
+    expect sent() == "ann@1"
+  })
+}

@@ -45,11 +45,26 @@ pub fn Spool.set_up(self) -> io.Lock {
   lock
 }
 
-// Moves a file from incoming/ to a job's folder. That's one step, so no crash can lose the file or
-// leave it to be taken twice.
+// Moves a file from incoming/ to a job's folder. No crash can lose it, but one may leave the move
+// for `finish_taking` to complete.
 pub fn Spool.take_file(self, name: Str, id: Int) {
   io.make_folders(@job_folder(id))
   io.rename("{@incoming()}/{name}", "{@job_folder(id)}/{name}")
+}
+
+// A move syncs its two folders one after the other. A power cut in between can leave the file in
+// both, and one that comes after a kill can bring it back to be printed again.
+pub fn Spool.finish_taking(self, name: Str, id: Int) {
+  source: Path = "{@incoming()}/{name}"
+  target: Path = "{@job_folder(id)}/{name}"
+  io.sync_parent(target)
+  if io.stat_no_follow(source) is some(left)
+      and io.stat_no_follow(target) is some(taken)
+      and left.is_same_file(taken) {
+    io.remove(source)
+  }
+
+  io.sync_parent(source)
 }
 
 // Returns the name of the file that was taken for this id, if one was.
