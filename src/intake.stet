@@ -12,6 +12,7 @@ import ./journal { Journal }
 import ./owners { FrontEnds }
 import ./pages
 import ./spool { Spool }
+import ./unrenamed
 
 // How often to look again at a file that arrived while it was still open for writing.
 const recheck_interval = 1s
@@ -51,24 +52,44 @@ fn is_subfolder(_path: [u8], is_folder: Bool) -> Bool { is_folder }
 fn Intake.note_changes(edit self, wait: Duration) {
   changes = tasks.limit_waits(wait, () => @watch.next_skipping(is_subfolder)) else return
   for change in changes {
+    name = system.decode_file_name(change.name)
+    @arrivals.note(change.kind, name)
     match change.kind {
       :events_lost => @list_incoming()
       :watch_ended => fail io.error(@spool.incoming(), :missing)
-      else => @arrivals.note(change.kind, system.decode_file_name(change.name))
+      :closed_after_write => if @mark_if_unrenamed(name) {
+        Log.line("ignoring {name} until it's renamed, since it was written under its final name")
+      }
+      :metadata_changed => _ = @mark_if_unrenamed(name)
+      :created | :written | :moved_here | :moved_away | :removed | :unreadable => {}
     }
   }
 }
 
-// Finds the files whose renames weren't seen. A rename sets a file's change time.
+fn Intake.mark_if_unrenamed(self, name: Str) -> Bool {
+  if name.is_empty() or arrivals.is_temporary(name) or @arrivals.by_name.has(name) { return false }
+  changed = @change_time(name) else return false
+  unrenamed.mark(@spool, name, changed)
+  true
+}
+
+// Returns none for a file that's gone, or a folder.
+fn Intake.change_time(self, name: Str) -> system.FileTime? {
+  details = try file_details.metadata(@spool.incoming_file(name), follow: false)
+  if details.kind is :folder { none } else { details.changed }
+}
+
+// Finds the files whose renames weren't seen, and orders them by the time that a rename sets.
 fn Intake.list_incoming(edit self) {
-  var found = List<(system.FileTime, Text)>()
+  var found = Map<Text, system.FileTime>()
   for name in io.list_names(@spool.incoming()) {
-    details = file_details.metadata("{@spool.incoming()}/{name}", follow: false) else continue
-    if details.kind is not :folder { found.push((details.changed, name)) }
+    if @change_time(name) is some(changed) { found[name] = changed }
   }
 
   @arrivals = Arrivals.new()
-  for (_, name) in found.sorted() { @arrivals.note(:moved_here, name) }
+  in_order =
+    unrenamed.leave_out(@spool, found).map((name, changed) => (changed, copy name)).sorted()
+  for (_, name) in in_order { @arrivals.note(:moved_here, name) }
 }
 
 // Returns whether it took any.
@@ -91,7 +112,7 @@ fn Intake.take_arrivals(edit self) -> Bool {
 // by the writes that were seen.
 fn Intake.is_complete(self, name: Str) -> Bool {
   arrival = @arrivals.by_name.get(name) else return false
-  not (io.is_open_for_writing("{@spool.incoming()}/{name}") else arrival.is_being_written)
+  not (io.is_open_for_writing(@spool.incoming_file(name)) else arrival.is_being_written)
 }
 
 fn Intake.take_file(edit self, name: Str) {
@@ -116,7 +137,7 @@ fn Intake.record_taken_files(edit self) {
 
 // The file is only examined after it's moved, when its user can no longer swap it for another.
 fn Intake.examine(self, id: Int, name: Str) -> Event {
-  path: Path = "{@spool.job_folder(id)}/{name}"
+  path = @spool.job_file(id, name)
   details = file_details.metadata(path, follow: false) else fail io.error(path, :missing)
   user = @front_ends.user_for(details.user, name)
   page_count = @check_document(id, name, details) catch Unfit { reason } {

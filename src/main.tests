@@ -51,6 +51,14 @@ fn submit(name: Str, contents: Str = "hello\n", owner: Int = 0) {
   wait(1s)
 }
 
+fn write_in_place(name: Str) {
+  as_user(() => {
+    file = io.open_to_write(incoming(name))
+    file.add("the first half")
+    file.close()
+  })
+}
+
 fn is_accepted(name: Str) -> Bool {
   wait(2s)
   admin("queues").stdout.contains(name)
@@ -91,10 +99,33 @@ test "a temporary name is never accepted, even after a restart" {
 test "a file that's written under its final name waits to be renamed" {
   with_machine(() => {
     _ = start_spooler()
-    as_user(() => io.open_to_write(incoming("essay")).add("the first half"))
+    write_in_place("essay")
     expect not is_accepted("essay")
     as_user(() => io.rename(incoming("essay"), incoming("essay2")))
     expect is_accepted("essay2")
+  })
+}
+
+test "a file that was written in place is still ignored after a restart, until it's renamed" {
+  with_machine(() => {
+    spooler = start_spooler()
+    write_in_place("essay")
+    wait(1s)
+    expect spooler.stderr().contains("ignoring essay until it's renamed")
+    as_user(() => file_details.chmod(incoming("essay"), 0o644))
+    wait(1s)
+    stop(spooler)
+    second = start_spooler()
+    expect not is_accepted("essay")
+    stop(second)
+
+    as_user(() => {
+      io.rename(incoming("essay"), incoming("essay.tmp"))
+      io.rename(incoming("essay.tmp"), incoming("essay"))
+    })
+
+    _ = start_spooler()
+    expect is_accepted("essay")
   })
 }
 

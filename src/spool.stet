@@ -3,6 +3,7 @@
 //     incoming/           where anyone may drop a file
 //     state/journal       every event
 //     state/jobs/ID/NAME  a job's file, moved out of its user's reach
+//     state/unrenamed/    marks the files in incoming/ that were written in place
 //     state/lock          held by the running spooler
 import file_details
 import io
@@ -12,8 +13,11 @@ pub type Spool { top: Path }
 
 pub fn Spool.at(top: Path) -> Spool { Spool { top } }
 pub fn Spool.incoming(self) -> Path { "{@top}/incoming" }
+pub fn Spool.incoming_file(self, name: Str) -> Path { "{@incoming()}/{name}" }
 pub fn Spool.journal(self) -> Path { "{@top}/state/journal" }
-pub fn Spool.job_folder(self, id: Int) -> Path { "{@jobs()}/{id}" }
+pub fn Spool.unrenamed(self) -> Path { "{@top}/state/unrenamed" }
+pub fn Spool.job_file(self, id: Int, name: Str) -> Path { "{@job_folder(id)}/{name}" }
+fn Spool.job_folder(self, id: Int) -> Path { "{@jobs()}/{id}" }
 fn Spool.jobs(self) -> Path { "{@top}/state/jobs" }
 
 // Anyone may add a file, but can't list the folder or touch another's.
@@ -23,6 +27,7 @@ const drop_box_mode = 0o1733
 pub fn Spool.set_up(self) -> io.Lock {
   io.make_folders(@top)
   io.make_private_folders(@jobs())
+  io.make_private_folders(@unrenamed())
   lock = io.lock("{@top}/state/lock", 0s)
 
   if not io.exists(@journal()) {
@@ -49,14 +54,14 @@ pub fn Spool.set_up(self) -> io.Lock {
 // for `finish_taking` to complete.
 pub fn Spool.take_file(self, name: Str, id: Int) {
   io.make_folders(@job_folder(id))
-  io.rename("{@incoming()}/{name}", "{@job_folder(id)}/{name}")
+  io.rename(@incoming_file(name), @job_file(id, name))
 }
 
 // A move syncs its two folders one after the other. A power cut in between can leave the file in
 // both, and one that comes after a kill can bring it back to be printed again.
 pub fn Spool.finish_taking(self, name: Str, id: Int) {
-  source: Path = "{@incoming()}/{name}"
-  target: Path = "{@job_folder(id)}/{name}"
+  source = @incoming_file(name)
+  target = @job_file(id, name)
   io.sync_parent(target)
   if io.stat_no_follow(source) is some(left)
       and io.stat_no_follow(target) is some(taken)
