@@ -48,5 +48,46 @@ echo whole >&3
 exec 3>&-
 await grep -x '3 ann 1 half whole' paper
 
+# While the printer is jammed, build up two queues, cancel a job and change a weight.
+await shows history 'ann@open *printed'
+touch jam
+for name in ann@a ann@b ann@c ann@d bo@a bo@b bo@c bo@d; do submit $name; done
+await shows queues bo@d
+await grep ann@a paper
+spooler cancel 6
+spooler weight bo 2
+if spooler cancel 4 2>> log; then fail "a job that was printing was cancelled"; fi
+
+# The job that a kill interrupts isn't sent again, and the rest carry on.
+kill -9 $pid
+wait $pid || true
+rm jam
+start
+await shows history 'ann@d *printed'
+order=$(tail -n +4 paper | cut -d ' ' -f 4 | xargs)
+[ "$order" = "ann@a bo@a bo@b ann@b bo@c bo@d ann@d" ] || fail "wrong order: $order"
+shows history 'ann@a *interrupted' || fail "the interrupted job has no outcome"
+[ -f spool/incoming/ann@in-place ] || fail "the restart took a file that was written in place"
+
+# Odd files don't stop the spooler.
+submit "$(printf 'not\377utf8\nname')"
+submit "$(printf '%0255d' 0)"
+mkfifo spool/incoming/pipe.tmp
+mv spool/incoming/pipe.tmp spool/incoming/pipe
+submit ann@last
+await shows history 'ann@last *printed'
+shows history 'pipe *rejected' || fail "the pipe wasn't rejected"
+[ "$(spooler history | grep -c 'name *printed\|000 *printed')" = 2 ] || fail "an odd name was lost"
+
+kill $pid
+wait $pid
+
+# A timeout stops all that the command started.
+"$PROGRAM" --spool spool run --timeout 1s --printer sh -- -c '(sleep 2; touch late) &' 2>> log &
+pid=$!
+submit ann@slow
+await shows history 'ann@slow .*too long'
+sleep 2
+[ ! -e late ] || fail "a process outlived its job"
 kill $pid
 wait $pid
