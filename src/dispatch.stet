@@ -45,11 +45,15 @@ fn print_next(folder: Spool, edit log: Journal, device: Printer) -> Bool {
 }
 
 fn record_start(edit log: Journal) -> Job? {
+  claim if succeeds and result is some(job) { Journal.record returned some(:started(job.id)) }
+
   _ = try log.record(queues => queues.next_job().map(job => :started(job.id)))
   copy log.queues.printing
 }
 
 fn record_outcome(edit log: Journal, job: Job, outcome: Outcome) {
+  claim if succeeds { Journal.record returned some(:finished(job.id, outcome)) }
+
   _ = log.record(_ => :finished(job.id, outcome))
   Log.line("job {job.id} of {job.user}: {system.unquoted_line(outcome.describe())}")
 }

@@ -15,6 +15,13 @@ import ./printer { Printer }
 import ./reports
 import ./spool { Spool }
 
+// The printer command is only started by `print_next`, whose claims say when.
+claim never uses programs except [Printer.find, Printer.send]
+claim never uses Printer.send except [dispatch.print_next]
+
+// No file is ever taken under a temporary name.
+claim before Spool.take_file(_, name, _) { not name.ends_with(".tmp") }
+
 // Shares a printer fairly among the users who drop files into a spool folder.
 data Options {
   spool: cli.File,  // the spool folder
