@@ -2,7 +2,7 @@
 
 ## Open questions
 - **Who says how many pages a job has?** The spec doesn't say. The spooler counts plain text itself. It can't count other formats, so their names give the count, and it believes them. Someone who understates a count gets more than their share, though they still can't starve anyone.
-- **What about a file that arrives while the spooler isn't running?** Linux doesn't record whether it was renamed or written in place. It's accepted if it has a final name and nobody has it open for writing.
+- **What about a file that arrives while the spooler isn't running?** Linux doesn't record whether it was renamed or written in place. It's accepted if it has a final name and nobody has it open for writing. Linux only tells root and the file's owner that it's open, so a spooler that runs as anyone else has to trust users to rename only complete files.
 - **Do pages count forever?** They don't, or a newcomer could shut out a long-time user until the totals were level. See "Taking turns" in README.md.
 
 ## Rules that must always hold
@@ -12,3 +12,22 @@
 4. No job is sent twice, even after a crash or a power cut.
 5. Jobs are sent one at a time, and each one's outcome is recorded before the next starts.
 6. A job that the spooler has taken is never lost: it's queued, it's printing, or it has an outcome.
+
+## Other rules
+- A name that begins with a dot is temporary too.
+- A file that's seen being written under its final name is left in incoming/, with a line in the log, until it's renamed. That includes one that's moved in from another disk.
+- A file that's renamed while it's still open for writing waits until it's closed.
+- Folders in incoming/ are ignored. Links, files with a second hard link, other special files, and files that are empty or unreadable are rejected, and the history says why.
+- The spooler makes incoming/ with mode 1733, so users can add files but can't list or replace each other's. It has to be on the same disk as state/.
+- An owner who isn't in /etc/passwd goes by their number.
+- A page of text is 66 lines of 80 columns, or ends at a form feed. A count in the name is used even for text.
+- Weights and page counts are from 1 to 1,000,000,000. A user's weight is 1 until it's set, and a change counts from the next turn.
+- In a tie, the turn goes to the user whom the spooler has known longest.
+- A job that fails still costs its pages. One that's cancelled costs nothing, and its file is removed.
+- A job that's printing can't be cancelled. `cancel` goes on with the other jobs that it was given, and exits with 1.
+- A job that was printing when the spooler died is recorded as interrupted by the next run, and isn't sent again. Until then it's listed as printing.
+- A job lasts until every process that its command started has ended.
+- If the printer command exits with an error, the next job goes ahead. If it can't be started at all, that job fails and the spooler exits with 1, leaving the rest queued.
+- The spooler also exits with 1 if its disk fails or is full, if its journal is damaged, or if another spooler has the folder. A wrong command line exits with 2.
+- The administrator's commands need a spool folder that `run` has set up.
+- The journal keeps every job's record, and is never trimmed. Times are in UTC.
