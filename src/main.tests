@@ -276,6 +276,23 @@ test "a link is rejected, and a folder is left alone" {
   })
 }
 
+test "a file that the spooler can't read is rejected, and can be submitted again" {
+  with_machine(() => {
+    stop(start_spooler())
+    submit("private")
+    as_user(() => file_details.chmod(incoming("private"), 0))
+    _ = start_spooler()
+    expect admin("history").stdout.contains("private  rejected: the spooler may not read it")
+    as_user(() => {
+      file_details.chmod("spool/state/jobs/1/private", 0o644)
+      io.rename("spool/state/jobs/1/private", incoming("private"))
+    })
+
+    wait(1s)
+    expect sent() == "private"
+  })
+}
+
 test "it won't start without the journal of the jobs that it holds" {
   with_machine(() => {
     spooler = start_spooler()
