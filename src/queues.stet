@@ -55,9 +55,9 @@ pub fn Queues.apply(edit self, event: Event) {
   }
 
   // A job is printing from its start until its outcome, and no other starts in between.
-  claim if succeeds and event is :started(id) { @is_printing(id) }
+  claim if succeeds and event is :started(id) { @printing is some(job) and job.id == id }
   claim if old @printing is some(job) {
-    (@is_printing(job.id) or event is :finished(id, _) and id == job.id)
+    (@printing == job or event is :finished(id, _) and id == job.id)
       and (fails or event is not :started(_))
   }
 
