@@ -17,6 +17,10 @@ import ./unrenamed
 // How often to look again at a file that arrived while it was still open for writing.
 const recheck_interval = 1s
 
+// On stopping, changes are read until there's a pause. A user who keeps writing can't prolong that.
+const last_look_quiet = 10ms
+const last_look_limit = 1s
+
 type Intake {
   spool: Spool,
   journal: Journal,
@@ -32,8 +36,13 @@ pub fn run(folder: Spool, log: Journal, front_ends: FrontEnds, new_job: tasks.No
     // The watch starts before the first listing, so that no file can slip in between.
     watch = file_watch.watch_tree_filtered(folder.incoming(), [], is_subfolder)
     var intake = Intake { spool: folder, journal: log, front_ends, new_job, watch }
-    intake.serve()
-  } catch io.Error { reason: :canceled, .. } {}  // The next run finishes what was interrupted.
+
+    // The next run finishes what was interrupted, but it can't hear of the changes that are unread.
+    intake.serve() catch io.Error { reason: :canceled, .. } {}
+    tasks.uncanceled(last_look_limit, () => {
+      while intake.note_changes(last_look_quiet) {}
+    })
+  } catch io.Error { reason: :canceled, .. } {}
 }
 
 fn Intake.serve(edit self) {
@@ -49,28 +58,33 @@ fn Intake.serve(edit self) {
 
 fn is_subfolder(_path: [u8], is_folder: Bool) -> Bool { is_folder }
 
-fn Intake.note_changes(edit self, wait: Duration) {
-  changes = tasks.limit_waits(wait, () => @watch.next_skipping(is_subfolder)) else return
-  for change in changes {
-    name = system.decode_file_name(change.name)
-    @arrivals.note(change.kind, name)
-    match change.kind {
-      :events_lost => @list_incoming()
-      :watch_ended => fail io.error(@spool.incoming(), :missing)
-      :closed_after_write => if @mark_if_unrenamed(name) {
-        Log.line("ignoring {name} until it's renamed, since it was written under its final name")
-      }
-      :metadata_changed => _ = @mark_if_unrenamed(name)
-      :created | :written | :moved_here | :moved_away | :removed | :unreadable => {}
+// Returns false if there were none.
+fn Intake.note_changes(edit self, wait: Duration) -> ignorable Bool {
+  changes = tasks.limit_waits(wait, () => @watch.next_skipping(is_subfolder)) else return false
+
+  // These changes won't be reported again, so stopping mustn't keep a file from being marked.
+  tasks.uncanceled(forever, () => {
+    for change in changes {
+      @note_change(change.kind, system.decode_file_name(change.name))
     }
-  }
+  })
+
+  true
 }
 
-fn Intake.mark_if_unrenamed(self, name: Str) -> Bool {
-  if name.is_empty() or arrivals.is_temporary(name) or @arrivals.by_name.has(name) { return false }
-  changed = @change_time(name) else return false
-  unrenamed.mark(@spool, name, changed)
-  true
+fn Intake.note_change(edit self, change: unix.ChangeKind, name: Str) {
+  @arrivals.note(change, name)
+  if change is :events_lost { @list_incoming() }
+  if change is :watch_ended { fail io.error(@spool.incoming(), :missing) }
+  if name.is_empty() or arrivals.is_temporary(name) { return }
+
+  match change {
+    :created | :closed_after_write | :metadata_changed => if not @arrivals.by_name.has(name) {
+      unrenamed.mark(@spool, name)
+    }
+    :moved_here | :moved_away | :removed => unrenamed.unmark(@spool, name)
+    :written | :unreadable | :events_lost | :watch_ended => {}
+  }
 }
 
 // Returns none for a file that's gone, or a folder.
@@ -81,15 +95,14 @@ fn Intake.change_time(self, name: Str) -> system.FileTime? {
 
 // Finds the files whose renames weren't seen, and orders them by the time that a rename sets.
 fn Intake.list_incoming(edit self) {
-  var found = Map<Text, system.FileTime>()
+  marked = unrenamed.review(@spool)
+  var found = List<(system.FileTime, Text)>()
   for name in io.list_names(@spool.incoming()) {
-    if @change_time(name) is some(changed) { found[name] = changed }
+    if not marked.has(name) and @change_time(name) is some(changed) { found.push((changed, name)) }
   }
 
   @arrivals = Arrivals.new()
-  in_order =
-    unrenamed.leave_out(@spool, found).map((name, changed) => (changed, copy name)).sorted()
-  for (_, name) in in_order { @arrivals.note(:moved_here, name) }
+  for (_, name) in found.sorted() { @arrivals.note(:moved_here, name) }
 }
 
 // Returns whether it took any.

@@ -3,9 +3,10 @@ import exec { Script }
 import file_details
 import io
 import server/scenarios {
-  CommandResult, HostProcess, check_all_or_nothing, check_concurrent, main_host, read_file,
-  remove_file, run_command, start_command, wait, write_file,
+  CommandResult, HostProcess, check_all_or_nothing, check_concurrent, main_host, power_loss,
+  read_file, remove_file, run_command, start_command, wait, write_file,
 }
+import system { FileTime }
 
 with scenarios
 
@@ -51,11 +52,23 @@ fn submit(name: Str, contents: Str = "hello\n", owner: Int = 0) {
   wait(1s)
 }
 
-fn write_in_place(name: Str) {
+fn write_in_place(name: Str, open_for: Duration = 0s) {
   as_user(() => {
     file = io.open_to_write(incoming(name))
     file.add("the first half")
+    if open_for > 0s {
+      _ = tasks.sleep(open_for)
+      file.add(" and the second")
+    }
+
     file.close()
+  })
+}
+
+fn rename_away_and_back(name: Str) {
+  as_user(() => {
+    io.rename(incoming(name), incoming("draft.tmp"))
+    io.rename(incoming("draft.tmp"), incoming(name))
   })
 }
 
@@ -118,14 +131,129 @@ test "a file that was written in place is still ignored after a restart, until i
     second = start_spooler()
     expect not is_accepted("essay")
     stop(second)
-
-    as_user(() => {
-      io.rename(incoming("essay"), incoming("essay.tmp"))
-      io.rename(incoming("essay.tmp"), incoming("essay"))
-    })
-
+    rename_away_and_back("essay")
     _ = start_spooler()
     expect is_accepted("essay")
+  })
+}
+
+type Ending = term | kill | power_cut
+
+fn end(spooler: HostProcess, ending: Ending) {
+  match ending {
+    :term => stop(spooler)
+    :kill => spooler.signal(:kill)
+    :power_cut => power_loss()
+  }
+}
+
+test "a file that's being written in place is still ignored if it's closed after a restart" {
+  with_machine(() => {
+    first = start_spooler()
+    ending = each(Ending.term, :kill)
+    _ = tasks.all(
+      () => write_in_place("essay", open_for: 20s),
+      () => {
+        wait(5s)
+        end(first, ending)
+        _ = start_spooler()
+      },
+    )
+
+    expect not is_accepted("essay")
+  })
+}
+
+type Meddling = nothing | write | overwrite | chmod | chown | set_times
+
+fn meddle(path: Path, meddling: Meddling) {
+  as_user(() => match meddling {
+    :nothing => {}
+    :write => io.open_to_write(path).add(" and the second")
+    :overwrite => io.open_to_write(path).write_at(0, "THE")
+    :chmod => file_details.chmod(path, 0o604)
+    :chown => file_details.chown(path, ann, none)
+    :set_times => file_details.set_times(path, FileTime.from_seconds(1), FileTime.from_seconds(1))
+  })
+}
+
+test "a change to a file that was written in place isn't mistaken for a rename after a restart" {
+  with_machine(() => {
+    spooler = start_spooler()
+    write_in_place("essay")
+    as_user(() => io.sync(incoming("essay")))
+    wait(1s)
+    end(spooler, each(Ending.all))
+    meddle(incoming("essay"), each(Meddling.all))
+    for _ in 0..2 {
+      later = start_spooler()
+      expect not is_accepted("essay") and later.stderr().contains("ignoring essay")
+      stop(later)
+    }
+
+    rename_away_and_back("essay")
+    _ = start_spooler()
+    expect sent() == "essay"
+  })
+}
+
+test "a file that's written in place just before SIGTERM is still ignored after a restart" {
+  with_machine(() => {
+    spooler = start_spooler()
+    as_user(() => {
+      io.save(incoming("draft.tmp"), "hello")
+      io.rename(incoming("draft.tmp"), incoming("letter"), durable: false)
+    })
+
+    wait(each(0..10) * 1ms)
+    as_user(() => io.open_to_write(incoming("essay"), durable: false).add("the first half"))
+    stop(spooler)
+    _ = start_spooler()
+    wait(print_time * 3)
+    expect sent() == "letter"
+  })
+}
+
+test "a file that was linked into place is still ignored after a restart" {
+  with_machine(() => {
+    spooler = start_spooler()
+    write_file("spool/original", "hello")
+    as_user(() => file_details.make_hard_link("spool/original", incoming("essay")))
+    wait(1s)
+    stop(spooler)
+    as_user(() => io.remove("spool/original"))
+    _ = start_spooler()
+    expect read_file("spool/incoming/essay") == "hello"
+  })
+}
+
+test "a file that's renamed over one that was written in place is accepted after a restart" {
+  with_machine(() => {
+    spooler = start_spooler()
+    write_in_place("essay")
+    wait(1s)
+    stop(spooler)
+    submit("essay")
+    _ = start_spooler()
+    expect sent() == "essay"
+  })
+}
+
+test "a file that was written in place and then renamed while open is accepted after a restart" {
+  with_machine(() => {
+    first = start_spooler()
+    _ = tasks.all(
+      () => write_in_place("essay", open_for: 20s),
+      () => {
+        wait(5s)
+        rename_away_and_back("essay")
+        wait(1s)
+        stop(first)
+      },
+    )
+
+    _ = start_spooler()
+    expect sent() == "essay"
   })
 }
 

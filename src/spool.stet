@@ -16,6 +16,7 @@ pub fn Spool.incoming(self) -> Path { "{@top}/incoming" }
 pub fn Spool.incoming_file(self, name: Str) -> Path { "{@incoming()}/{name}" }
 pub fn Spool.journal(self) -> Path { "{@top}/state/journal" }
 pub fn Spool.unrenamed(self) -> Path { "{@top}/state/unrenamed" }
+pub fn Spool.mark_file(self, name: Str) -> Path { "{@unrenamed()}/{name}" }
 pub fn Spool.job_file(self, id: Int, name: Str) -> Path { "{@job_folder(id)}/{name}" }
 fn Spool.job_folder(self, id: Int) -> Path { "{@jobs()}/{id}" }
 fn Spool.jobs(self) -> Path { "{@top}/state/jobs" }

@@ -1,28 +1,94 @@
 // Remembers the files that were seen being written under their final names, since a listing can't
 // tell them from those that were renamed into place.
 //
-// Each has a mark that holds its change time. A rename sets that time, and so spoils the mark.
+// Each has a mark, which says how it looked when it was last seen.
+import file_details
 import io
-import system
+import json { Json }
+import system { FileTime }
 import ./spool { Spool }
 
-pub fn mark(folder: Spool, name: Str, changed: system.FileTime) {
-  io.save("{folder.unrenamed()}/{name}", "{changed}", durable: false)
+data Mark {
+  inode: Int,
+  created: Int?,  // Inode numbers are reused at once. Not every disk gives a time of creation.
+  details: Details,
+  changed: FileTime,
 }
 
-// Returns the files that have no valid mark, and removes the marks that no longer apply.
-pub fn leave_out(
-  folder: Spool,
-  take files: Map<Text, system.FileTime>,
-) -> Map<Text, system.FileTime> {
+// What a rename leaves alone.
+data Details { size: Int, modified: FileTime, mode: Int, user: Int, group: Int, links: Int }
+
+Mark is Json { is_saved = true }
+
+// Whether `now` is another file, or the same one after a rename. A rename sets the change time, but
+// so does a write or a chmod, so it only counts if nothing else is different.
+fn Mark.is_outdated_by(self, now: Mark) -> Bool {
+  if now.inode != @inode { return true }
+  if @created is some(first) and now.created is some(second) and first != second { return true }
+  now.changed > @changed and now.details == @details
+}
+
+// Returns none for a file that's gone, or a folder.
+fn look_at(folder: Spool, name: Str) -> Mark? {
+  found = try file_details.metadata(folder.incoming_file(name), follow: false)
+  if found.kind is :folder { return none }
+
+  details = Details {
+    size: found.size,
+    modified: found.modified,
+    mode: found.mode,
+    user: found.user,
+    group: found.group,
+    links: found.links,
+  }
+
+  Mark { inode: found.inode, created: creation_time(folder, name), details, changed: found.changed }
+}
+
+// Without this time, a new file may be taken for the marked one. That only leaves it waiting, so
+// any failure is passed over.
+fn creation_time(folder: Spool, name: Str) -> Int? {
+  file = io.Folder.open_to_read(folder.incoming()).open(name) catch _ { return none }
+  :ok(identity) = FileInfo.id_of(file.handle) else return none
+  identity.created
+}
+
+// The mark is synced, since a power cut is just what leaves such a file half written.
+pub fn mark(folder: Spool, name: Str) {
+  now = look_at(folder, name) else return
+  path = folder.mark_file(name)
+  saved = io.read(path) catch io.Error { reason: :missing, .. } { [] }
+  if saved.is_empty() { log_ignored(name) }
+
+  text = json.encode(now)
+  if saved != text.bytes { io.save(path, text) }
+}
+
+pub fn unmark(folder: Spool, name: Str) { io.remove(folder.mark_file(name), durable: false) }
+
+// Brings the marks up to date after a time in which changes weren't seen, and returns the names
+// that are still marked.
+pub fn review(folder: Spool) -> Set<Text> {
+  var marked = Set<Text>()
   for name in io.list_names(folder.unrenamed()) {
-    path: Path = "{folder.unrenamed()}/{name}"
-    if files.get(name) is some(changed) and io.read(path) == "{changed}".bytes {
-      files.swap_remove(name)
+    if look_at(folder, name) is some(now) and still_holds(io.read(folder.mark_file(name)), now) {
+      log_ignored(name)
+      mark(folder, name)
+      marked.add(name)
     } else {
-      io.remove(path, durable: false)
+      unmark(folder, name)
     }
   }
 
-  files
+  marked
+}
+
+fn still_holds(saved: [u8], now: Mark) -> Bool {
+  // An earlier version's mark is just the change time.
+  earlier = json.decode_saved<Mark>(saved) catch _ { return saved == "{now.changed}".bytes }
+  not earlier.is_outdated_by(now)
+}
+
+fn log_ignored(name: Str) {
+  Log.line("ignoring {name} until it's renamed, since it was written under its final name")
 }

@@ -79,6 +79,28 @@ await shows history 'ann@last *printed'
 shows history 'pipe *rejected' || fail "the pipe wasn't rejected"
 [ "$(spooler history | grep -c 'name *printed\|000 *printed')" = 2 ] || fail "an odd name was lost"
 
+# A file that's created under its final name stays ignored, though it's only finished later.
+exec 3> spool/incoming/ann@slow-copy
+echo half >&3
+echo mistake > spool/incoming/ann@redone
+await grep 'ignoring .*ann@slow-copy' log
+await grep 'ignoring .*ann@redone' log
+kill $pid
+wait $pid
+
+# This one is put right while the spooler is stopped, and may well get the same inode number. It can
+# only be told from the first on a disk that gives times of creation.
+[ "$(stat -c %W spool/incoming/ann@redone)" != 0 ] || ln spool/incoming/ann@redone old-inode
+rm spool/incoming/ann@redone
+submit ann@redone
+start 3>&-
+await shows history 'ann@redone *printed'
+echo whole >&3
+exec 3>&-
+submit ann@after
+await shows history 'ann@after *printed'
+[ -f spool/incoming/ann@slow-copy ] || fail "a file that was open across a restart was taken"
+
 kill $pid
 wait $pid
 
