@@ -2,7 +2,7 @@
 
 ## Open questions
 - **Who says how many pages a job has?** The spec doesn't say. The spooler counts plain text itself. It can't count other formats, so their names give the count, and it believes them. Someone who understates a count gets more than their share, though they still can't starve anyone.
-- **What about a file that arrives while the spooler isn't running?** Linux doesn't record whether it was renamed or written in place. It's accepted if it has a final name and nobody has it open for writing. Linux only tells root and the file's owner that it's open, so a spooler that runs as anyone else has to trust users to rename only complete files.
+- **What about a file that arrives while the spooler isn't running?** Linux doesn't record whether it was renamed or written in place. It's accepted if it has a final name, once nobody has it open for writing. The same goes for one that arrives while Linux's queue of changes is overflowing. Linux only tells root and the file's owner that it's open, so a spooler that runs as anyone else has to trust users to rename only complete files.
 - **What if a file that was written in place changes while the spooler isn't running?** A rename leaves no trace but the file's change time. So it counts as renamed only if that time is later and its size, modification time, mode, owner and links are the same. A change that alters none of those, such as a chmod to the mode that it has, passes for a rename. A file that's both edited and renamed back to the same name has to be renamed once more.
 - **Do pages count forever?** They don't, or a newcomer could shut out a long-time user until the totals were level. See "Taking turns" in README.md.
 
@@ -17,7 +17,7 @@
 ## Other rules
 - A name that begins with a dot is temporary too.
 - A file that's seen being written under its final name is left in incoming/, with a line in the log, until it's renamed. That includes one that's linked there or moved in from another disk, and it holds across restarts and power cuts.
-- A file that's renamed while it's still open for writing waits until it's closed.
+- A file that's renamed while it's still open for writing waits until it's closed. One that's opened for writing at the very moment that it's taken is rejected, and the history says why.
 - Folders in incoming/ are ignored. Links, files with a second hard link, other special files, and files that are empty or unreadable are rejected, and the history says why.
 - The spooler makes incoming/ with mode 1733, so users can add files but can't list or replace each other's. It has to be on the same disk as state/.
 - An owner who isn't in /etc/passwd goes by their number.

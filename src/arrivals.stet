@@ -41,6 +41,18 @@ pub fn Arrivals.note(edit self, change: unix.ChangeKind, name: Str) {
   }
 }
 
+// Replaces the arrivals with the files that a listing found, after changes were missed. One that
+// was being written still is, until it's seen to be closed.
+pub fn Arrivals.start_over(edit self, names: [Text]) {
+  earlier = replace(edit @by_name, Map())
+  for name in names {
+    if is_temporary(name) { continue }
+    is_being_written = earlier.get(name)?.is_being_written else false
+    @by_name[name] = Arrival { order: @count, is_being_written }
+    @count += 1
+  }
+}
+
 pub fn Arrivals.forget(edit self, name: Str) { @by_name.swap_remove(name) }
 
 pub fn Arrivals.oldest_first(self) -> List<Text> {

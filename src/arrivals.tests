@@ -26,3 +26,10 @@ test "a file that's written after its rename is incomplete until it's closed" {
   arrivals.note(:closed_after_write, "a")
   expect not arrivals.by_name["a"].is_being_written
 }
+
+test "a listing replaces the arrivals, but doesn't forget that one is being written" {
+  var arrivals = after([(:moved_here, "gone"), (:moved_here, "open"), (:written, "open")])
+  arrivals.start_over(["new", "draft.tmp", "open"])
+  expect arrivals.oldest_first() == ["new", "open"]
+  expect arrivals.by_name["open"].is_being_written and not arrivals.by_name["new"].is_being_written
+}

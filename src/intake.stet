@@ -21,6 +21,11 @@ const recheck_interval = 1s
 const last_look_quiet = 10ms
 const last_look_limit = 1s
 
+// A read of the watch has room for over 200 changes, so one that returns fewer than this has caught
+// up. The limit on reads is enough for the 16,384 changes that Linux queues by default.
+const long_read = 100
+const max_reads = 200
+
 type Intake {
   spool: Spool,
   journal: Journal,
@@ -40,7 +45,7 @@ pub fn run(folder: Spool, log: Journal, front_ends: FrontEnds, new_job: tasks.No
     // The next run finishes what was interrupted, but it can't hear of the changes that are unread.
     intake.serve() catch io.Error { reason: :canceled, .. } {}
     tasks.uncanceled(last_look_limit, () => {
-      while intake.note_changes(last_look_quiet) {}
+      while intake.note_changes(last_look_quiet) > 0 {}
     })
   } catch io.Error { reason: :canceled, .. } {}
 }
@@ -58,9 +63,16 @@ fn Intake.serve(edit self) {
 
 fn is_subfolder(_path: [u8], is_folder: Bool) -> Bool { is_folder }
 
-// Returns false if there were none.
-fn Intake.note_changes(edit self, wait: Duration) -> ignorable Bool {
-  changes = tasks.limit_waits(wait, () => @watch.next_skipping(is_subfolder)) else return false
+// Reads the changes made so far. A user who keeps making more can't hold this up for good.
+fn Intake.catch_up(edit self) {
+  for _ in 0..max_reads {
+    if @note_changes(1ms) < long_read { return }
+  }
+}
+
+// Returns how many there were.
+fn Intake.note_changes(edit self, wait: Duration) -> ignorable Size {
+  changes = tasks.limit_waits(wait, () => @watch.next_skipping(is_subfolder)) else return 0
 
   // These changes won't be reported again, so stopping mustn't keep a file from being marked.
   tasks.uncanceled(forever, () => {
@@ -69,7 +81,7 @@ fn Intake.note_changes(edit self, wait: Duration) -> ignorable Bool {
     }
   })
 
-  true
+  changes.size
 }
 
 fn Intake.note_change(edit self, change: unix.ChangeKind, name: Str) {
@@ -101,8 +113,7 @@ fn Intake.list_incoming(edit self) {
     if not marked.has(name) and @change_time(name) is some(changed) { found.push((changed, name)) }
   }
 
-  @arrivals = Arrivals.new()
-  for (_, name) in found.sorted() { @arrivals.note(:moved_here, name) }
+  @arrivals.start_over(found.sorted().map(((_, name)) => copy name))
 }
 
 // Returns whether it took any.
@@ -110,7 +121,7 @@ fn Intake.take_arrivals(edit self) -> Bool {
   var has_taken = false
   for name in @arrivals.oldest_first() {
     // In a long batch, the file may have been replaced by now.
-    @note_changes(1ms)
+    @catch_up()
     if tasks.is_canceled() { break }
     if @is_complete(name) {
       @take_file(name)
@@ -167,6 +178,11 @@ fn Intake.check_document(self, id: Int, name: Str, details: unix.Metadata) -> Pa
 
   // Anyone may have made the other link, to print a file that isn't theirs.
   if details.links > 1 { fail Unfit { reason: "it has another hard link" } }
+
+  // It was closed before the move, but its user could open it again until then.
+  if io.is_open_for_writing(@spool.job_file(id, name)) == true {
+    fail Unfit { reason: "it was still open for writing" }
+  }
 
   pages.count(name, @spool.open_document(id, name)) catch e {
     match e {

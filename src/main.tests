@@ -273,6 +273,28 @@ test "a file that's renamed too early waits to be closed" {
   })
 }
 
+test "a file that's opened for writing just as it's being taken isn't printed" {
+  with_machine(() => {
+    _ = start_spooler()
+    delay = each(0..30) * 1ms
+    var is_reopened = false
+    as_user(() => {
+      io.save(incoming("draft.tmp"), "the first half")
+      io.rename(incoming("draft.tmp"), incoming("essay"), durable: false)
+      _ = tasks.sleep(delay)
+      file = io.open_to_write(incoming("essay"), durable: false)
+      is_reopened = file.size() > 0
+      _ = tasks.sleep(10s)
+      expect sent() == if is_reopened { "" } else { "essay" }
+      file.add(" and the second")
+    })
+
+    // It has waited for the close, or else the history says why it wasn't printed.
+    wait(2s)
+    expect sent() == "essay" or admin("history").stdout.contains("it was still open for writing")
+  })
+}
+
 test "files that came while it was stopped are queued in the order that they came" {
   with_machine(() => {
     stop(start_spooler())

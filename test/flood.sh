@@ -3,6 +3,7 @@
 set -eu
 users=40
 jobs_each=${JOBS_EACH:-10}
+queue_size=$(cat /proc/sys/fs/inotify/max_queued_events)
 
 "$PROGRAM" --spool spool run --printer cat > paper 2> log &
 pid=$!
@@ -23,9 +24,23 @@ echo first > spool/incoming/first.tmp
 mv spool/incoming/first.tmp spool/incoming/first
 await_printed 1
 
+# A file is renamed into place, and then replaced by one that's written in place. Thousands of other
+# changes come in between, and the spooler has to read them all before it takes the file.
+kill -STOP $pid
+echo renamed > spool/incoming/draft.tmp
+mv spool/incoming/draft.tmp spool/incoming/replaced
+for _ in $(seq $((queue_size / 3))); do : > spool/incoming/noise.tmp; done
+rm spool/incoming/replaced
+echo in-place > spool/incoming/replaced
+kill -CONT $pid
+echo second > spool/incoming/draft.tmp
+mv spool/incoming/draft.tmp spool/incoming/second
+await_printed 2
+[ "$(xargs < paper)" = "first second" ]
+
 # While the spooler is paused, these writes fill its event queue, so it never hears of the renames.
 kill -STOP $pid
-for _ in $(seq "$(cat /proc/sys/fs/inotify/max_queued_events)"); do : > spool/incoming/noise.tmp; done
+for _ in $(seq "$queue_size"); do : > spool/incoming/noise.tmp; done
 for user in $(seq $users); do
   for job in $(seq "$jobs_each"); do
     echo "$user $job" > spool/incoming/draft.tmp
@@ -34,11 +49,11 @@ for user in $(seq $users); do
 done
 kill -CONT $pid
 
-total=$((users * jobs_each + 1))
+total=$((users * jobs_each + 2))
 await_printed $total
 kill $pid
 wait $pid
 [ "$(wc -l < paper)" = $total ]
 [ "$(sort -u paper | wc -l)" = $total ]
-[ "$(ls spool/incoming)" = noise.tmp ]
+[ "$(ls spool/incoming | xargs)" = "noise.tmp replaced" ]
 [ -z "$(ls spool/state/jobs)" ]
