@@ -72,6 +72,14 @@ fn Intake.catch_up(edit self) {
 
 // Returns how many there were.
 fn Intake.note_changes(edit self, wait: Duration) -> ignorable Size {
+  // Each change is one that the system reported.
+  claim before Intake.note_change(_, kind, name) {
+    last file_watch.TreeWatch.next_skipping returned some(reported)
+      and reported.any(
+        change => change.kind == kind and system.decode_file_name(change.name) == name
+      )
+  }
+
   changes = tasks.limit_waits(wait, () => @watch.next_skipping(is_subfolder)) else return 0
 
   // These changes won't be reported again, so stopping mustn't keep a file from being marked.
@@ -85,6 +93,25 @@ fn Intake.note_changes(edit self, wait: Duration) -> ignorable Size {
 }
 
 fn Intake.note_change(edit self, change: unix.ChangeKind, name: Str) {
+  // Unless changes were lost, only a rename makes a file arrive.
+  claim every other, _ in @arrivals.by_name {
+    (old @arrivals).by_name.has(other)
+      or (other == name and change is :moved_here)
+      or change is :events_lost
+  }
+
+  // A file that's created under a final name is marked, until it's renamed or removed.
+  claim if succeeds
+      and change is :created
+      and not name.is_empty()
+      and not arrivals.is_temporary(name) {
+    unrenamed.mark(_, name) returned _ and not @arrivals.by_name.has(name)
+  }
+
+  claim before unrenamed.unmark(_, unmarked) {
+    (unmarked == name and change is :moved_here | :moved_away | :removed) or change is :events_lost
+  }
+
   @arrivals.note(change, name)
   if change is :events_lost { @list_incoming() }
   if change is :watch_ended { fail io.error(@spool.incoming(), :missing) }
@@ -107,6 +134,12 @@ fn Intake.change_time(self, name: Str) -> system.FileTime? {
 
 // Finds the files whose renames weren't seen, and orders them by the time that a rename sets.
 fn Intake.list_incoming(edit self) {
+  // A file that's marked as written in place isn't among them.
+  claim if succeeds {
+    last unrenamed.review returned marked
+      and every name, _ in @arrivals.by_name { not marked.has(name) }
+  }
+
   marked = unrenamed.review(@spool)
   var found = List<(system.FileTime, Text)>()
   for name in io.list_names(@spool.incoming()) {
@@ -123,23 +156,35 @@ fn Intake.take_arrivals(edit self) -> Bool {
     // In a long batch, the file may have been replaced by now.
     @catch_up()
     if tasks.is_canceled() { break }
-    if @is_complete(name) {
-      @take_file(name)
-      has_taken = true
-    }
+    if @take_if_ready(name) { has_taken = true }
   }
 
   has_taken
 }
 
-// Linux only tells root and the file's owner whether it's open for writing. Anyone else has to go
-// by the writes that were seen.
-fn Intake.is_complete(self, name: Str) -> Bool {
-  arrival = @arrivals.by_name.get(name) else return false
-  not (io.is_open_for_writing(@spool.incoming_file(name)) else arrival.is_being_written)
-}
+// Returns whether it was ready. This is the only way that a file leaves incoming/ for a job.
+fn Intake.take_if_ready(edit self, name: Str) -> Bool {
+  // Only a file that has arrived is taken, and only if it has just been found to be complete.
+  claim before Spool.take_file(_, taken, _) {
+    taken == name
+      and (old @arrivals).by_name.has(name)
+      and last Spool.is_open_for_writing(_, name) returned is_open
+      and (is_open == false or (is_open is none and not (old @arrivals).is_being_written(name)))
+  }
 
-fn Intake.take_file(edit self, name: Str) {
+  // Such a file is never passed over, and one arrival is only taken once.
+  claim if succeeds and (old @arrivals).by_name.has(name) {
+    last Spool.is_open_for_writing(_, name) returned is_open
+      and result == (old @arrivals).is_ready(name, is_open)
+  }
+
+  claim if succeeds and result {
+    Spool.take_file(_, name) called and not @arrivals.by_name.has(name)
+  }
+
+  if not @arrivals.by_name.has(name) { return false }
+  if not @arrivals.is_ready(name, @spool.is_open_for_writing(name)) { return false }
+
   @arrivals.forget(name)
   @spool.take_file(name, @journal.queues.next_id) catch e {
     // One user's file mustn't stop the spooler, but a failing disk has to.
@@ -148,10 +193,16 @@ fn Intake.take_file(edit self, name: Str) {
   }
 
   @record_taken_files()
+  true
 }
 
 // A file is moved first and recorded second, so this also finishes what a crash interrupted.
 fn Intake.record_taken_files(edit self) {
+  // Each file that's examined gets its record.
+  claim if succeeds {
+    after Intake.examine(_, _, _) returned event { Journal.record returned some(event) }
+  }
+
   while @spool.taken_file(@journal.queues.next_id) is some(name) {
     event = @examine(@journal.queues.next_id, name)
     _ = @journal.record(_ => event)
@@ -161,6 +212,18 @@ fn Intake.record_taken_files(edit self) {
 
 // The file is only examined after it's moved, when its user can no longer swap it for another.
 fn Intake.examine(self, id: Int, name: Str) -> Event {
+  // It's queued if it passes the checks, and otherwise has an outcome.
+  claim if succeeds {
+    (result is :queued(job)
+        and job.id == id
+        and job.name == name
+        and Intake.check_document(_, id, name) returned job.pages)
+      or (result is :rejected(file)
+        and file.id == id
+        and file.name == name
+        and Intake.check_document failed)
+  }
+
   path = @spool.job_file(id, name)
   details = file_details.metadata(path, follow: false) else fail io.error(path, :missing)
   user = @front_ends.user_for(details.user, name)
@@ -174,6 +237,13 @@ fn Intake.examine(self, id: Int, name: Str) -> Event {
 type Unfit { reason: Text }
 
 fn Intake.check_document(self, id: Int, name: Str, details: unix.Metadata) -> Pages {
+  claim if succeeds { details.kind is :file and details.links <= 1 }
+  claim if succeeds {
+    last io.is_open_for_writing(path) returned is_open
+      and path.display() == @spool.job_file(id, name).display()
+      and is_open != true
+  }
+
   if details.kind is not :file { fail Unfit { reason: "it isn't a regular file" } }
 
   // Anyone may have made the other link, to print a file that isn't theirs.

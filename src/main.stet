@@ -6,6 +6,7 @@ import sockets
 import tasks
 import unix
 import ./admin
+import ./arrivals { Arrivals }
 import ./dispatch
 import ./fair_share { Weight }
 import ./intake
@@ -20,7 +21,17 @@ claim never uses programs except [Printer.find, Printer.send]
 claim never uses Printer.send except [dispatch.print_next]
 
 // No file is ever taken under a temporary name.
-claim before Spool.take_file(_, name, _) { not name.ends_with(".tmp") }
+claim before Spool.take_file(_, name, _) {
+  not name.ends_with(".tmp") and not name.starts_with(".")
+}
+
+// A file only arrives by a reported change or a listing, and is only taken by `take_if_ready`. The
+// claims on those functions say when.
+claim never uses Spool.take_file except [intake.Intake.take_if_ready]
+claim never uses io.rename except [Spool.take_file, Spool.set_up]
+claim never uses Arrivals.note except [intake.Intake.note_change]
+claim never uses intake.Intake.note_change except [intake.Intake.note_changes]
+claim never uses Arrivals.start_over except [intake.Intake.list_incoming]
 
 // Shares a printer fairly among the users who drop files into a spool folder.
 data Options {

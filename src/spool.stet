@@ -51,6 +51,17 @@ pub fn Spool.set_up(self) -> io.Lock {
   lock
 }
 
+// Returns none if the system can't tell.
+pub fn Spool.is_open_for_writing(self, name: Str) -> Bool? {
+  claim if succeeds {
+    last io.is_open_for_writing(path) returned is_open
+      and path.display() == @incoming_file(name).display()
+      and result == is_open
+  }
+
+  io.is_open_for_writing(@incoming_file(name))
+}
+
 // Moves a file from incoming/ to a job's folder. No crash can lose it, but one may leave the move
 // for `finish_taking` to complete.
 pub fn Spool.take_file(self, name: Str, id: Int) {

@@ -23,6 +23,11 @@ Mark is Json { is_saved = true }
 // Whether `now` is another file, or the same one after a rename. A rename sets the change time, but
 // so does a write or a chmod, so it only counts if nothing else is different.
 fn Mark.is_outdated_by(self, now: Mark) -> Bool {
+  // A file that has been written to, or hasn't been touched, stays marked.
+  claim if now.inode == @inode and now.created == @created {
+    if now.details != @details or now.changed == @changed { not result }
+  }
+
   if now.inode != @inode { return true }
   if @created is some(first) and now.created is some(second) and first != second { return true }
   now.changed > @changed and now.details == @details
