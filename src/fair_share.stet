@@ -34,6 +34,14 @@ pub fn next_user(shares: [Share]) -> Size? {
     }
   }
 
+  // Anyone before them who is waiting has had more.
+  claim if result is some(chosen) {
+    every other in shares[..chosen] {
+      other.queue.is_empty()
+        or shares[chosen].pages_sent * other.weight < other.pages_sent * shares[chosen].weight
+    }
+  }
+
   var best: Size? = none
   for position, share in shares {
     if share.queue.is_empty() { continue }
@@ -52,6 +60,7 @@ fn Share.is_behind(self, other: Share) -> Bool {
 // whole rounds as that user, so those rounds are over, and are taken off every count.
 pub fn take_turn(edit shares: [Share], chosen: Size, pages: Pages) {
   require chosen < shares.size
+  claim never panics
 
   // A turn never puts its user more than a round and a job ahead, and always costs them the job.
   claim pages <= shares[chosen].pages_sent < shares[chosen].weight + pages
@@ -59,6 +68,11 @@ pub fn take_turn(edit shares: [Share], chosen: Size, pages: Pages) {
   // Nobody pays for another's job.
   claim every other in 0..shares.size {
     other == chosen or shares[other].pages_sent <= (old shares)[other].pages_sent
+  }
+
+  // Only the counts change.
+  claim every at in 0..shares.size {
+    shares[at] == Share { ..(old shares)[at], pages_sent: shares[at].pages_sent }
   }
 
   rounds = shares[chosen].pages_sent / shares[chosen].weight

@@ -14,6 +14,34 @@ pub type Queues {
   claim every id, job in @waiting { job.id == id and id < @next_id }
   claim if @printing is some(job) { job.id < @next_id and not @waiting.has(job.id) }
 
+  // Each user has one queue, which holds just that user's waiting jobs, oldest first.
+  claim has_one_share_each(@shares)
+  claim every share in @shares {
+    every id in share.queue { @waiting.get(id)?.user == share.user }
+  }
+  claim every id, job in @waiting {
+    any share in @shares { share.user == job.user and share.queue.has(id) }
+  }
+
+  claim every share in @shares { is_oldest_first(share.queue.items()) }
+
+spec fn has_one_share_each(shares: [Share]) -> Bool {
+  every a in 0..shares.size {
+    every b in 0..a { shares[a].user != shares[b].user }
+  }
+}
+
+spec fn is_oldest_first(ids: [Int]) -> Bool {
+  every later in 0..ids.size {
+    every earlier in 0..later { ids[earlier] < ids[later] }
+  }
+}
+
+proof fn removing_keeps_the_order(ids: [Int], removed: Int) {
+  require is_oldest_first(ids)
+  claim is_oldest_first(ids.filter(id => id != removed))
+}
+
 // The event can't happen in this state.
 pub data Impossible {}
 
@@ -26,7 +54,19 @@ pub fn Queues.is_printing(self, id: Int) -> Bool { @printing?.id == id }
 
 // Returns the job to send now: the oldest of the user whose turn it is.
 pub fn Queues.next_job(self) -> Job? {
-  claim if result is some(job) { @allows(:started(job.id)) }
+  claim never panics
+  claim if result is some(job) { @allows(:started(job.id)) and @waiting.get(job.id) == job }
+
+  // The printer is never left idle while a job waits.
+  claim (result is none) == (@printing is not none or @waiting.is_empty())
+
+  claim if result is some(job) {
+    fair_share.next_user(@shares) is some(chosen) and @shares[chosen].user == job.user
+  }
+
+  claim if result is some(job) {
+    every id, other in @waiting { other.user != job.user or job.id <= id }
+  }
 
   if @printing is not none { return none }
   chosen = try fair_share.next_user(@shares)
@@ -55,7 +95,10 @@ pub fn Queues.apply(edit self, event: Event) {
   }
 
   // A job is printing from its start until its outcome, and no other starts in between.
-  claim if succeeds and event is :started(id) { @printing is some(job) and job.id == id }
+  claim if succeeds and event is :started(id) {
+    @printing is some(job) and job.id == id and (old @waiting).get(id) == job
+  }
+
   claim if old @printing is some(job) {
     (@printing == job or event is :finished(id, _) and id == job.id)
       and (fails or event is not :started(_))
@@ -66,6 +109,9 @@ pub fn Queues.apply(edit self, event: Event) {
   claim every id, job in old @waiting {
     @waiting.get(id) == job or event == :started(id) or event == :cancelled(id)
   }
+
+  // No other job appears.
+  claim every id, job in @waiting { (old @waiting).get(id) == job or event == :queued(job) }
 
   if not @allows(event) { fail Impossible {} }
   match event {
@@ -107,8 +153,21 @@ fn find_or_add(edit shares: List<Share>, user: Str) -> Size {
 
 // Takes the job out of its user's queue, and returns that user's position.
 fn dequeue(edit shares: [Share], job: Job) -> Size {
+  proved require shares.any(share => share.user == job.user)
+  proved require every share in shares { is_oldest_first(share.queue.items()) }
+  claim never panics
+  claim result < shares.size and shares[result].user == job.user
+  claim shares[result] == Share { ..(old shares)[result], queue: shares[result].queue }
+  claim every other in 0..shares.size { other == result or shares[other] == (old shares)[other] }
+  claim is_oldest_first(shares[result].queue.items())
+  claim every id: Int {
+    shares[result].queue.has(id) == ((old shares)[result].queue.has(id) and id != job.id)
+  }
+
   position = shares.find_where(share => share.user == job.user) else panic("a job has a user")
   edit queue = shares[position].queue
+
+  proof removing_keeps_the_order(queue.items(), job.id)
 
   // It's nearly always the first, and then a long queue needn't be searched.
   if queue.first() == job.id { queue.pop_front() } else { queue.retain(id => id != job.id) }
