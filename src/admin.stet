@@ -20,6 +20,15 @@ fn cancel_refusal(state: Queues, id: Int) -> Refusal? {
 }
 
 pub fn cancel(folder: Spool, edit log: Journal, id: Int) {
+  // Success means that the cancel is on the disk. Until then, the job keeps its file.
+  claim if succeeds {
+    Journal.record returned some(:cancelled(id)) and log.queues.has_left(id)
+  }
+
+  claim before Spool.discard(_, discarded) {
+    discarded == id and Journal.record returned some(:cancelled(id))
+  }
+
   _ = log.record(state => {
     if cancel_refusal(state, id) is some(refusal) { fail refusal }
     :cancelled(id)
@@ -29,5 +38,7 @@ pub fn cancel(folder: Spool, edit log: Journal, id: Int) {
 }
 
 pub fn set_weight(edit log: Journal, user: Str, weight: Weight) {
+  claim if succeeds { Journal.record returned some(:weight_set(user, weight)) }
+
   _ = log.record(_ => :weight_set(user, weight))
 }

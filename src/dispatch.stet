@@ -5,16 +5,36 @@ import tasks
 import ./jobs { Job, Outcome }
 import ./journal { Journal }
 import ./printer { Printer }
+import ./queues { Queues }
 import ./spool { Spool }
 
 // Runs until the task is canceled, and then finishes the job that's printing.
 pub fn run(folder: Spool, take log: Journal, device: Printer, new_job: tasks.Notify) {
+  // No job is sent twice, or if it had been started or cancelled before this run.
+  claim before Printer.send(_, _, job) {
+    not (old log.queues).has_left(job.id)
+      and every Printer.send(_, _, earlier) returned _ { earlier.id != job.id }
+  }
+
+  // Each job's outcome is recorded before the next is sent.
+  claim before Printer.send(_, _, _) {
+    every Printer.send(_, _, earlier) returned outcome {
+      record_outcome(_, earlier, outcome) returned _
+    }
+  }
+
   // An earlier run died during this job. Some of it may be on paper, so it isn't sent again.
   if copy log.queues.printing is some(job) {
     tasks.uncanceled(forever, () => record_outcome(edit log, job, :unknown))
   }
 
   while not tasks.is_canceled() {
+    invariant every id: Int {
+      if (old log.queues).has_left(id) { log.queues.has_left(id) }
+    }
+
+    invariant every Printer.send(_, _, sent) returned _ { log.queues.has_left(sent.id) }
+
     new_job.watch(watch => {
       has_printed = tasks.uncanceled(forever, () => print_next(folder, edit log, device))
       if not has_printed { _ = watch.wait() }
@@ -29,6 +49,26 @@ fn print_next(folder: Spool, edit log: Journal, device: Printer) -> Bool {
   claim before Printer.send(_, _, sent) { last record_start returned some(job) and job == sent }
   claim if succeeds {
     after Printer.send(_, _, sent) returned outcome { record_outcome(_, sent, outcome) returned _ }
+  }
+
+  // It's the job whose turn it is, and if there is one, it's sent.
+  claim before Printer.send(_, _, sent) { last Queues.next_job returned some(sent) }
+  claim if succeeds {
+    last Queues.next_job returned next
+      and result == (next is not none)
+      and result == (Printer.send called)
+  }
+
+  // It had never been started or cancelled, and now it never can be.
+  claim before Printer.send(_, _, sent) { not (old log.queues).has_left(sent.id) }
+  claim every Printer.send(_, _, sent) returned _ { log.queues.has_left(sent.id) }
+  claim every id: Int {
+    if (old log.queues).has_left(id) { log.queues.has_left(id) }
+  }
+
+  // A job's file may be its user's only copy, so it's only removed once it's known to be printed.
+  claim before Spool.discard(_, id) {
+    last record_outcome(_, job, outcome) returned _ and job.id == id and outcome is :printed
   }
 
   job = record_start(edit log) else return false
@@ -46,6 +86,10 @@ fn print_next(folder: Spool, edit log: Journal, device: Printer) -> Bool {
 
 fn record_start(edit log: Journal) -> Job? {
   claim if succeeds and result is some(job) { Journal.record returned some(:started(job.id)) }
+  claim if succeeds { last Queues.next_job returned next and result == next }
+
+  // The choice is made after reading the cancels and weights that others have recorded.
+  claim before Queues.next_job(_) { Journal.catch_up returned _ }
 
   _ = try log.record(queues => queues.next_job().map(job => :started(job.id)))
   copy log.queues.printing

@@ -46,6 +46,23 @@ pub fn Journal.record<E>(edit self, decide: fn(Queues) -> Event? fails E) -> Eve
     after io.Appender.add(_, _) returned _ { io.Appender.sync returned _ }
   }
 
+  // It's written after the others' records have been read, in the same turn at the lock.
+  claim io.open_appender.calls.size <= 1
+  claim before Journal.catch_up(_, _, _) { io.open_appender returned _ }
+  claim before io.Appender.add(_, _) { Journal.catch_up returned _ }
+
+  // What's written is the event that's returned.
+  claim io.Appender.add.calls.size <= 1
+  claim if succeeds and result is some(event) {
+    last encode(record) returned line
+      and record.event == event
+      and io.Appender.add(_, line.bytes) returned _
+  }
+
+  claim every id: Int {
+    if (old @queues).has_left(id) { @queues.has_left(id) }
+  }
+
   var log = io.open_appender(@path)
   @catch_up(log.file, (_, _) => {})
   log.cut_to(@end)
@@ -66,6 +83,10 @@ pub fn Journal.record<E>(edit self, decide: fn(Queues) -> Event? fails E) -> Eve
 // Each record is synced before the next is written, so a crash can only spoil the last line. That
 // one was never acted on, and is left for the next `record` to cut off.
 fn Journal.catch_up(edit self, file: io.File, visit: fn(Queues, Record)) {
+  claim every id: Int {
+    if (old @queues).has_left(id) { @queues.has_left(id) }
+  }
+
   size = file.size()
   if size < @end { fail Damaged { path: file.name, offset: size } }
 

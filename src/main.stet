@@ -19,6 +19,10 @@ import ./spool { Spool }
 // The printer command is only started by `print_next`, whose claims say when.
 claim never uses programs except [Printer.find, Printer.send]
 claim never uses Printer.send except [dispatch.print_next]
+claim never uses dispatch.print_next except [dispatch.run]
+
+// A job's file is only removed once it's printed or cancelled.
+claim never uses Spool.discard except [dispatch.print_next, admin.cancel, Spool.recover]
 
 // No file is ever taken under a temporary name.
 claim before Spool.take_file(_, name, _) {

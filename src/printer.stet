@@ -25,6 +25,8 @@ pub fn Printer.find(
 // Gives the job's file to the command as its standard input, and waits for it to end.
 pub fn Printer.send(self, folder: Spool, job: Job) -> Outcome {
   claim exec.start.calls.size <= 1
+  claim before exec.start(_, _) { Spool.open_document(_, job.id, job.name) returned _ }
+  claim (result is :printed) == (Printer.wait_for returned :printed)
 
   document = folder.open_document(job.id, job.name) catch e { return :unreadable("{e.reason}") }
   input = match Exec.from_file(document.handle, 0) {
@@ -54,6 +56,8 @@ pub fn Printer.send(self, folder: Spool, job: Job) -> Outcome {
 }
 
 fn Printer.wait_for(self, child: exec.Child) -> Outcome {
+  claim if result is :printed { exec.wait_for_end returned :exited(0) }
+
   match tasks.limit_waits(@time_limit, () => exec.wait_for_end(child)) {
     :exited(0) => :printed
     :exited(code) => :exited(code)

@@ -105,6 +105,10 @@ pub fn Spool.discard(self, id: Int) {
 pub fn Spool.recover(self) -> Journal {
   present = Set.of(io.list_names(@jobs()))
   Journal.read(@journal(), (_, record) => {
+    claim before Spool.discard(_, id) {
+      record.event == :finished(id, :printed) or record.event == :cancelled(id)
+    }
+
     if record.event is :finished(id, :printed) | :cancelled(id) and present.has("{id}") {
       @discard(id)
     }
