@@ -70,6 +70,14 @@ pub fn take_turn(edit shares: [Share], chosen: Size, pages: Pages) {
     other == chosen or shares[other].pages_sent <= (old shares)[other].pages_sent
   }
 
+  // Everyone's count drops by the same number of rounds, as far as it can.
+  claim every other in 0..shares.size {
+    before = (old shares)[other]
+    ended = (old shares)[chosen].pages_sent / shares[chosen].weight
+    shares[other].pages_sent
+      == max(before.pages_sent - ended * before.weight, 0) + if other == chosen { pages } else { 0 }
+  }
+
   // Only the counts change.
   claim every at in 0..shares.size {
     shares[at] == Share { ..(old shares)[at], pages_sent: shares[at].pages_sent }

@@ -50,6 +50,15 @@ pub fn Queues.new() -> Queues { Queues {} }
 // Whether the job has been started, cancelled or rejected.
 pub spec fn Queues.has_left(self, id: Int) -> Bool { id < @next_id and not @waiting.has(id) }
 
+// A user who hasn't been seen yet has a weight of 1, and has been sent nothing.
+pub spec fn Queues.weight_of(self, user: Str) -> Int {
+  @shares.first_where(share => share.user == user)?.weight else 1
+}
+
+pub spec fn Queues.pages_of(self, user: Str) -> Int {
+  @shares.first_where(share => share.user == user)?.pages_sent else 0
+}
+
 pub fn Queues.is_printing(self, id: Int) -> Bool { @printing?.id == id }
 
 // Returns the job to send now: the oldest of the user whose turn it is.
@@ -62,6 +71,13 @@ pub fn Queues.next_job(self) -> Job? {
 
   claim if result is some(job) {
     fair_share.next_user(@shares) is some(chosen) and @shares[chosen].user == job.user
+  }
+
+  // Nobody with a job waiting has had fewer pages for their weight.
+  claim if result is some(job) {
+    every _, other in @waiting {
+      @pages_of(job.user) * @weight_of(other.user) <= @pages_of(other.user) * @weight_of(job.user)
+    }
   }
 
   claim if result is some(job) {
@@ -112,6 +128,35 @@ pub fn Queues.apply(edit self, event: Event) {
 
   // No other job appears.
   claim every id, job in @waiting { (old @waiting).get(id) == job or event == :queued(job) }
+
+  // A weight only changes when it's set.
+  claim every user: Text {
+    @weight_of(user)
+      == if event is :weight_set(name, weight) and name == user {
+        weight
+      } else {
+        (old self).weight_of(user)
+      }
+  }
+
+  // A start ends the rounds that its user has had, for everyone, and charges that user for the job.
+  claim if succeeds and event is :started(_) and @printing is some(job) {
+    rounds = (old self).pages_of(job.user) / @weight_of(job.user)
+    every user: Text {
+      @pages_of(user)
+        == max((old self).pages_of(user) - rounds * @weight_of(user), 0)
+          + if user == job.user { job.pages } else { 0 }
+    }
+  }
+
+  // Nothing else changes a count, except that everyone starts level once the printer has been idle.
+  claim if event is not :started(_) {
+    was_idle = (old @waiting).is_empty() and old @printing is none
+    every user: Text {
+      @pages_of(user)
+        == if succeeds and event is :queued(_) and was_idle { 0 } else { (old self).pages_of(user) }
+    }
+  }
 
   if not @allows(event) { fail Impossible {} }
   match event {
