@@ -88,3 +88,129 @@ test "in the end every job is either cancelled or printed once" (steps: List<Ste
   printed.add(queues.print(steps.size))
   expect printed.words().map(word => copy word).sorted() == owed.sorted()
 }
+
+// The rule in README.md, on a plain list of jobs and with a round ended one at a time.
+type Model { jobs: List<Job> = [], users: List<ModelUser> = [], is_printing: Bool = false }
+
+type ModelUser { name: Text, weight: Int = 1, pages: Int = 0 }
+
+fn Model.position(edit self, name: Str) -> Size {
+  if not @users.any(user => user.name == name) { @users.push(ModelUser { name }) }
+  @users.find_where(user => user.name == name) else panic("it was just added")
+}
+
+fn Model.submit(edit self, job: Job) {
+  if @jobs.is_empty() and not @is_printing {
+    for edit user in @users { user.pages = 0 }
+  }
+
+  _ = @position(job.user)
+  @jobs.push(job)
+}
+
+fn Model.start(edit self) -> Job? {
+  if @is_printing { return none }
+  waiting = @users.filter(user => @jobs.any(job => job.user == user.name))
+  chosen = try waiting.min_by(user => F64(user.pages) / F64(user.weight))
+  at = @position(chosen.name)
+  while @users[at].pages >= @users[at].weight {
+    for edit user in @users { user.pages = max(user.pages - user.weight, 0) }
+  }
+
+  job = @jobs.remove(try @jobs.find_where(queued => queued.user == chosen.name))
+  @users[at].pages += job.pages
+  @is_printing = true
+  job
+}
+
+type Change =
+  | batch(User, pages: Small, count: Small)
+  | cancel(nth: Small)
+  | leave(User)  // All of the user's jobs are cancelled.
+  | weigh(User, Small)
+  | turns(Small)
+  | finish
+
+// Makes each change to real queues, and reports each event along with the queues before it.
+fn run_changes(changes: [Change], report: fn(Queues, Event)) {
+  var queues = Queues.new()
+  for change in changes {
+    repeats = match change {
+      :batch(_, _, count) => count
+      :leave(_) => queues.waiting.size
+      :turns(count) => 2 * count - 1  // This may leave a job printing.
+      :cancel(_) | :weigh(_, _) | :finish => 1
+    }
+
+    for _ in 0..repeats {
+      event = queues.event_for(change) else break
+      report(queues, event)
+      queues.apply(event)
+    }
+  }
+}
+
+fn Queues.event_for(self, change: Change) -> Event? {
+  ids = @waiting.keys().sorted()
+  match change {
+    :batch(user, pages, _) => :queued(Job { id: @next_id, user: user.name, name: "doc", pages })
+    :cancel(nth) => :cancelled(try ids.get(nth - 1))
+    :leave(user) => :cancelled(try ids.last_where(id => @waiting[id].user == user.name))
+    :weigh(user, weight) => :weight_set(user.name, weight)
+    :turns(_) if @printing is none => :started((try @next_job()).id)
+    :turns(_) | :finish => :finished(try @printing?.id, :printed)
+  }
+}
+
+test "the order matches a plain model, as users come and go and weights change" (
+  changes: List<Change>,
+) {
+  var model = Model {}
+  run_changes(changes, (queues, event) => {
+    expect (queues.next_job() is none) == (model.is_printing or model.jobs.is_empty())
+    match event {
+      :queued(job) => model.submit(job)
+      :started(id) => expect model.start()?.id == id
+      :finished(_, _) => model.is_printing = false
+      :cancelled(id) => model.jobs.retain(job => job.id != id)
+      :weight_set(user, weight) => {
+        at = model.position(user)
+        model.users[at].weight = weight
+      }
+      :rejected(_) => {}
+    }
+  })
+}
+
+// This looks only at the jobs that are sent, and not at the counts that choose them.
+test "nobody waits for more than a round and a job's worth of a rival's share" (
+  changes: List<Change>,
+) {
+  // The pages that each rival has had since the user last had a turn, or had nothing waiting.
+  var passed_by = Map<(Text, Text), Int>(), weights = Map<Text, Int>()
+
+  // What a user's last turn can have left them owing: less than their weight then, and that job.
+  var owed = Map<Text, Int>()
+  run_changes(changes, (queues, event) => {
+    waiting = Set.of(queues.waiting.values().map(job => copy job.user))
+    passed_by.retain((pair, _) => waiting.has(pair.0))
+    if event is :weight_set(user, weight) {
+      weights[user] = weight
+      passed_by.retain((pair, _) => pair.0 != user and pair.1 != user)
+    }
+
+    if event is :started(id) {
+      job = queues.waiting[id]
+      weight = weights.get(job.user) else 1
+      for user in waiting {
+        if user == job.user { continue }
+        edit pages = passed_by.get_or_insert((user, job.user), 0)
+        expect pages * (weights.get(user) else 1) <= (owed.get(user) else 0) * weight
+        pages += job.pages
+      }
+
+      passed_by.retain((pair, _) => pair.0 != job.user)
+      owed[job.user] = weight - 1 + job.pages
+    }
+  })
+}
