@@ -29,6 +29,6 @@
 - A job that was printing when the spooler died is recorded as interrupted by the next run, and isn't sent again. Until then it's listed as printing.
 - A job lasts until every process that its command started has ended.
 - If the printer command exits with an error, the next job goes ahead. If it can't be started at all, that job fails and the spooler exits with 1, leaving the rest queued.
-- The spooler also exits with 1 if its disk fails or is full, if its journal is damaged, or if another spooler has the folder. A wrong command line exits with 2.
+- The spooler also exits with 1 if its disk fails or is full, if its journal is damaged, if incoming/ is moved or removed, or if another spooler has the folder. A wrong command line exits with 2.
 - The administrator's commands need a spool folder that `run` has set up.
 - The journal keeps every job's record, and is never trimmed. Times are in UTC.

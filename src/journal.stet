@@ -28,6 +28,9 @@ pub Damaged is Shown {
 
 // Reads the whole journal. `visit` is given each record, and the queues as they were before it.
 pub fn Journal.read(path: Path, visit: fn(Queues, Record)) -> Journal {
+  // Without the lock, it could read a record that its writer then fails to sync, and cuts off.
+  claim before Journal.catch_up(_, _, _) { io.File.lock returned _ }
+
   var journal = Journal { path }
   file = io.open(path)
   file.lock(shared: true)

@@ -68,6 +68,12 @@ test "a record that contradicts the earlier ones is refused" {
   expect saved_ids() fails Damaged { .. }
 }
 
+test "a whole record that can't be understood is refused, and not cut off" {
+  body = `{"time":"2027-03-01T09:00:00Z","event":"from_a_later_version"}`
+  Fs.files["journal"].extend("{checksum(body)} {body}\n")
+  expect saved_ids() fails Damaged { offset: 0, .. }
+}
+
 test "a journal that's emptied while it's in use is refused" {
   var journal = journal_of(2)
   Fs.files["journal"] = []

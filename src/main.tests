@@ -273,6 +273,72 @@ test "a file that's renamed too early waits to be closed" {
   })
 }
 
+test "a file that's renamed too early is still accepted if it's closed after a restart" {
+  with_machine(() => {
+    first = start_spooler()
+    _ = tasks.all(
+      () => write_in_place("essay.tmp", open_for: 20s),
+      () => {
+        wait(5s)
+        as_user(() => io.rename(incoming("essay.tmp"), incoming("essay")))
+        meddle(incoming("essay"), :chmod)
+        wait(1s)
+        stop(first)
+        _ = start_spooler()
+        expect not is_accepted("essay")
+      },
+    )
+
+    expect is_accepted("essay")
+  })
+}
+
+test "a file that's removed just as it's being taken doesn't stop the spooler" {
+  with_machine(() => {
+    _ = start_spooler()
+    delay = each(0..20) * 1ms
+    as_user(() => {
+      io.save(incoming("draft.tmp"), "hello")
+      io.rename(incoming("draft.tmp"), incoming("regretted"), durable: false)
+      _ = tasks.sleep(delay)
+      io.remove(incoming("regretted"), durable: false)
+    })
+
+    submit("essay")
+    expect is_accepted("essay")
+  })
+}
+
+test "a file that the spooler may not move is left, and doesn't stop it" {
+  with_machine(() => {
+    stop(start_spooler())
+    submit("stuck")
+    as_user(() => file_details.chmod("spool/incoming", 0o555))
+    spooler = start_spooler()
+    expect spooler.stderr().starts_with("couldn't take stuck")
+    as_user(() => file_details.chmod("spool/incoming", 0o1733))
+    submit("essay")
+    expect sent() == "essay" and read_file("spool/incoming/stuck") == "hello\n"
+  })
+}
+
+test "the spooler exits with 1 if incoming/ is moved, since it would never see another job" {
+  with_machine(() => {
+    spooler = start_spooler()
+    as_user(() => io.rename("spool/incoming", "spool/elsewhere"))
+    expect spooler.wait_for_exit(1m) == 1
+  })
+}
+
+test "a job of any size starts at once on an idle printer" {
+  with_machine(() => {
+    _ = start_spooler()
+    name = each("a.1p.pdf", "a.1000000000p.pdf")
+    submit(name)
+    expect sent() == name
+  })
+}
+
 test "a file that's opened for writing just as it's being taken isn't printed" {
   with_machine(() => {
     _ = start_spooler()
@@ -341,6 +407,15 @@ test "SIGTERM lets the job that's printing finish, and the next run does the res
   })
 }
 
+test "Ctrl-C and a hangup also let the job that's printing finish" {
+  with_machine(() => {
+    spooler = start_spooler()
+    submit("ann@1")
+    spooler.signal(each(:int, :hup))
+    expect spooler.wait_for_exit(1h) == 0 and spooler.stderr() == "job 1 of ann: printed\n"
+  })
+}
+
 test "a job that was printing when the spooler was killed isn't sent again" {
   with_machine(() => {
     first = start_spooler()
@@ -359,6 +434,7 @@ test "a printer command that hangs is stopped, and the next job goes ahead" {
     for name in ["ann@1", "ann@2"] { submit(name) }
     wait(12m)
     expect spooler.stderr() == "job 1 of ann: failed: it took too long\njob 2 of ann: printed\n"
+    expect Exec.signals.first() == :term
   })
 }
 
@@ -405,6 +481,35 @@ test "the history has each job's outcome, and only a printed job's file is remov
       """
     expect read_file("spool/state/jobs/1/ann@good") is none
     expect read_file("spool/state/jobs/2/ann@jams") is not none
+  })
+}
+
+test "a start removes what's left of printed jobs, and keeps the files of the others" {
+  with_machine(() => {
+    first = start_spooler()
+    for name in ["printed", "jammed"] { submit(name) }
+    Exec.register("lp", Script { code: 3 })
+    wait(print_time)
+    stop(first)
+    write_file("spool/state/jobs/1/printed", "left by a crash")
+    _ = start_spooler()
+    expect read_file("spool/state/jobs/1/printed") is none
+    expect read_file("spool/state/jobs/2/jammed") == "hello\n"
+  })
+}
+
+test "a job's file that has become a link isn't followed" {
+  with_machine(() => {
+    leave_jobs_waiting()
+    write_file("spool/state/jobs/2/secret", "secret")
+    as_user(() => {
+      io.remove("spool/state/jobs/2/ann@2")
+      file_details.make_symlink("secret", "spool/state/jobs/2/ann@2")
+    })
+
+    _ = start_spooler()
+    wait(print_time * 3)
+    expect sent() == "ann@1 bo@3"
   })
 }
 
@@ -556,6 +661,25 @@ test "whatever fails, no job is lost, sent twice or sent after it was cancelled"
 
     check_every_job_is_accounted_for(["ann@1", "ann@2", "bo@3", "bo@44"])
     if is_cancelled { expect not sent().contains("ann@2") }
+  })
+}
+
+test "whatever fails, a file that was seen being written in place is never taken" {
+  set_time_limit(300s)
+  with_machine(() => {
+    first = start_spooler()
+    write_in_place("essay")
+    wait(1s)
+    stop(first)
+    meddle(incoming("essay"), :write)
+    simulate(() => {
+      spooler = start_spooler()
+      spooler.signal(:term)
+      _ = spooler.wait_for_exit(1h)
+    })
+
+    _ = start_spooler()
+    expect sent() == "" and read_file("spool/incoming/essay") is not none
   })
 }
 
