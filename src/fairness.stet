@@ -25,6 +25,8 @@ pub fn play(take queues: Queues, events: [Event], user: Str, rival: Str) -> Tota
   var sent = Totals {}
   for event in events {
     invariant queues.weight_of(user) == user_weight and queues.weight_of(rival) == rival_weight
+
+    // The promise holds so far, since the rival wasn't ahead when their last job started.
     invariant (sent.rival - sent.rival_last_job) * user_weight <= (sent.user + had) * rival_weight
 
     // The counts forget old rounds, but never any of the rival's real lead.
@@ -85,8 +87,6 @@ fn start_next(edit queues: Queues, user: Str, rival: Str) -> Job? {
   prove queues.weight_of(user) == user_weight and queues.weight_of(rival) == rival_weight
   prove queues.pages_of(user) == before.pages_of(user) - rounds * user_weight + user_charge
   prove queues.pages_of(rival) >= before.pages_of(rival) - rounds * rival_weight + rival_charge
-  prove queues.pages_of(user) * rival_weight
-    == (before.pages_of(user) - rounds * user_weight + user_charge) * rival_weight
   prove queues.pages_of(rival) * user_weight
     >= (before.pages_of(rival) - rounds * rival_weight + rival_charge) * user_weight
   job

@@ -37,11 +37,6 @@ spec fn is_oldest_first(ids: [Int]) -> Bool {
   }
 }
 
-proof fn removing_keeps_the_order(ids: [Int], removed: Int) {
-  require is_oldest_first(ids)
-  claim is_oldest_first(ids.filter(id => id != removed))
-}
-
 // The event can't happen in this state.
 pub data Impossible {}
 
@@ -211,8 +206,6 @@ fn dequeue(edit shares: [Share], job: Job) -> Size {
 
   position = shares.find_where(share => share.user == job.user) else panic("a job has a user")
   edit queue = shares[position].queue
-
-  proof removing_keeps_the_order(queue.items(), job.id)
 
   // It's nearly always the first, and then a long queue needn't be searched.
   if queue.first() == job.id { queue.pop_front() } else { queue.retain(id => id != job.id) }
