@@ -5,6 +5,7 @@
 - **What about a file that arrives while the spooler isn't running?** Linux doesn't record whether it was renamed or written in place. It's accepted if it has a final name, once nobody has it open for writing. The same goes for one that arrives while Linux's queue of changes is overflowing. Linux only tells root and the file's owner that it's open, so a spooler that runs as anyone else has to trust users to rename only complete files.
 - **What if a file that was written in place changes while the spooler isn't running?** A rename leaves no trace but the file's change time. So it counts as renamed only if that time is later and its size, modification time, mode, owner and links are the same. A change that alters none of those, such as a chmod to the mode that it has, passes for a rename. A file that's both edited and renamed back to the same name has to be renamed once more.
 - **Do pages count forever?** They don't, or a newcomer could shut out a long-time user until the totals were level. See "Taking turns" in README.md.
+- **May a front end make up users?** It may name anyone, and each new user starts with no pages. So a front end that used a new name for every job could keep someone who has already printed waiting for good. Front ends are trusted not to.
 
 ## Rules that must always hold
 1. My file isn't taken while it has a temporary name, or while I'm still writing it.
@@ -16,7 +17,7 @@
 
 ## Other rules
 - A name that begins with a dot is temporary too.
-- A file that's seen being written under its final name is left in incoming/, with a line in the log, until it's renamed. That includes one that's linked there or moved in from another disk, and it holds across restarts and power cuts.
+- A file that's seen being written under its final name is left in incoming/, with a line in the log then and at each start, until it's renamed. That includes one that's linked there or moved in from another disk, and it holds across restarts and power cuts.
 - A file that's renamed while it's still open for writing waits until it's closed. One that's opened for writing at the very moment that it's taken is rejected, and the history says why.
 - Folders in incoming/ are ignored. Links, files with a second hard link, other special files, and files that are empty or unreadable are rejected, and the history says why.
 - The spooler makes incoming/ with mode 1733, so users can add files but can't list or replace each other's. It has to be on the same disk as state/.
