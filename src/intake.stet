@@ -80,6 +80,12 @@ fn Intake.note_changes(edit self, wait: Duration) -> ignorable Size {
       )
   }
 
+  // As many are noted as were reported.
+  claim if succeeds {
+    last file_watch.TreeWatch.next_skipping returned reported
+      and Intake.note_change.calls.size == (reported?.size else 0)
+  }
+
   changes = tasks.limit_waits(wait, () => @watch.next_skipping(is_subfolder)) else return 0
 
   // These changes won't be reported again, so stopping mustn't keep a file from being marked.
@@ -99,6 +105,10 @@ fn Intake.note_change(edit self, change: unix.ChangeKind, name: Str) {
       or (other == name and change is :moved_here)
       or change is :events_lost
   }
+
+  // A name that's gone or reused no longer counts, and nor is a write overlooked.
+  claim if change is :created | :removed | :moved_away { not @arrivals.by_name.has(name) }
+  claim if change is :written and @arrivals.by_name.has(name) { @arrivals.is_being_written(name) }
 
   // A file that's created under a final name is marked, until it's renamed or removed.
   claim if succeeds
