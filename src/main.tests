@@ -214,6 +214,19 @@ test "a file that's written in place just before SIGTERM is still ignored after 
   })
 }
 
+test "a file that's written in place while SIGTERM waits for a job is ignored after a restart" {
+  with_machine(() => {
+    spooler = start_spooler()
+    submit("letter")
+    spooler.signal(:term)
+    wait(10s)
+    write_in_place("essay")
+    expect spooler.wait_for_exit(1h) == 0
+    _ = start_spooler()
+    expect sent() == "letter"
+  })
+}
+
 test "a file that was linked into place is still ignored after a restart" {
   with_machine(() => {
     spooler = start_spooler()
