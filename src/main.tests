@@ -696,6 +696,49 @@ test "whatever fails, a file that was seen being written in place is never taken
   })
 }
 
+// A signal, a pause that may outlast the job that's printing, perhaps a restart, and then a file.
+data Step { signal: Signal, pause: Seconds, restarts: Bool, is_renamed: Bool }
+type Signal = term | hup | kill | nothing
+type Seconds = Int where 0 <= it <= 70
+
+test "of the files that come while a spooler is alive, it prints just the renamed" (
+  steps: [Step; 6],
+) {
+  set_time_limit(120s)
+  with_machine(() => {
+    var spooler = start_spooler(), renamed = List<Text>(), in_place = List<Text>()
+    submit("first")
+    for number, step in steps {
+      match step.signal {
+        :term => spooler.signal(:term)
+        :hup => spooler.signal(:hup)
+        :kill => spooler.signal(:kill)
+        :nothing => {}
+      }
+
+      wait(step.pause * 1s)
+      if step.restarts and spooler.exit_code() is not none { spooler = start_spooler() }
+
+      name = "file{number}"
+      if step.is_renamed {
+        submit(name)
+        renamed.push(name)
+      } else {
+        write_in_place(name)
+        wait(1s)
+        if spooler.exit_code() is none { in_place.push(name) }
+      }
+    }
+
+    spooler.signal(:term)
+    expect spooler.wait_for_exit(1h) is not none
+    _ = start_spooler()
+    wait(print_time * (steps.size + 1))
+    for name in renamed { expect sent().count(name) == 1 }
+    for name in in_place { expect not sent().contains(name) }
+  })
+}
+
 test "when a cancel races with the job's start, exactly one of them wins" {
   with_machine(() => {
     leave_jobs_waiting()
