@@ -82,13 +82,19 @@ fn run(folder: Spool, options: RunOptions) {
   new_job = tasks.Notify.new()
 
   // The two tasks each have a copy of the journal's state, and meet only at its lock.
-  _ = sockets.until_signal(
-    [:term, :int, :hup],
-    forever,
-    () => tasks.all(
-      () => dispatch.run(folder, log, device, new_job),
-      () => intake.run(folder, log, front_ends, new_job),
-    ),
+  _ = tasks.all(
+    () => {
+      _ = sockets.until_signal(
+        [:term, :int, :hup],
+        forever,
+        () => dispatch.run(folder, log, device, new_job),
+      )
+
+      // The folder is watched until the last job has ended, since the next run couldn't tell which
+      // files were written in place meanwhile.
+      tasks.cancel_siblings()
+    },
+    () => intake.run(folder, log, front_ends, new_job),
   )
 }
 
