@@ -286,6 +286,40 @@ test "a file that's renamed too early waits to be closed" {
   })
 }
 
+const spooler_account = 7
+
+// Linux won't tell such a spooler whether a file of another account's is open.
+fn start_unprivileged_spooler() -> HostProcess {
+  main_host().edit_disk(disk => { disk.user = spooler_account })
+  start_spooler()
+}
+
+// All programs on the simulated machine share an account, so root has to give the file away.
+fn create_for_ann(name: Str) -> io.File {
+  file = io.open_to_write(incoming(name))
+  main_host().edit_disk(disk => { disk.user = 0 })
+  file_details.chown(incoming(name), ann, none)
+  main_host().edit_disk(disk => { disk.user = spooler_account })
+  expect io.is_open_for_writing(incoming(name)) is none
+  file
+}
+
+test "a file that's renamed too early waits to be closed, even if Linux won't say that it's open" {
+  with_machine(() => {
+    _ = start_unprivileged_spooler()
+    as_user(() => {
+      file = create_for_ann("essay.tmp")
+      file.add("the first half")
+      io.rename(incoming("essay.tmp"), incoming("essay"))
+      _ = tasks.sleep(1m)
+      expect sent() == ""
+      file.add(" and the second")
+    })
+
+    expect is_accepted("essay")
+  })
+}
+
 test "a file that's renamed too early is still accepted if it's closed after a restart" {
   with_machine(() => {
     first = start_spooler()
