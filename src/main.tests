@@ -320,6 +320,57 @@ test "a file that's renamed too early waits to be closed, even if Linux won't sa
   })
 }
 
+type DraftName = u8 where it < 4
+
+// Half of these names are final.
+fn draft_name(number: DraftName) -> Text {
+  "essay{number}" + if number < 2 { ".tmp" } else { "" }
+}
+
+type Handling = write | rename(DraftName) | another_job | pause
+
+test "a new file is taken once it's renamed and closed, whatever comes between" (
+  is_root: Bool,
+  first_name: DraftName,
+  steps: [Handling; 5],
+) {
+  set_time_limit(120s)
+  with_machine(() => {
+    _ = start_unprivileged_spooler()
+    as_user(() => {
+      var name = draft_name(first_name)
+      file = create_for_ann(name)
+      if is_root {
+        main_host().edit_disk(disk => { disk.user = 0 })
+      }
+
+      file.add("the first half")
+      for step in steps {
+        match step {
+          :write => file.add(" and more")
+          :rename(number) => {
+            io.rename(incoming(name), incoming(draft_name(number)))
+            name = draft_name(number)
+          }
+          :another_job => {
+            io.save(incoming("other.tmp"), "hello")
+            io.rename(incoming("other.tmp"), incoming("other"))
+          }
+          :pause => { _ = tasks.sleep(2s) }
+        }
+      }
+
+      expect io.exists(incoming(name))
+      io.rename(incoming(name), incoming("thesis"))
+      _ = tasks.sleep(1m)
+      expect io.exists(incoming("thesis"))
+    })
+
+    wait(print_time * (steps.size + 1))
+    expect sent().count("thesis") == 1 and not sent().contains("essay")
+  })
+}
+
 test "a file that's renamed too early is still accepted if it's closed after a restart" {
   with_machine(() => {
     first = start_spooler()
