@@ -2,7 +2,8 @@
 
 ## Open questions
 - **Who says how many pages a job has?** The spec doesn't say. The spooler counts plain text itself. It can't count other formats, so their names give the count, and it believes them. Someone who understates a count gets more than their share, though they still can't starve anyone.
-- **What about a file that arrives while the spooler isn't running?** Linux doesn't record whether it was renamed or written in place. It's accepted if it has a final name, once nobody has it open for writing. The same goes for one that arrives while Linux's queue of changes is overflowing. Linux only tells root and the file's owner that it's open, so a spooler that runs as anyone else has to trust users to rename only complete files.
+- **What about a file that arrives while the spooler isn't running?** Linux doesn't record whether it was renamed or written in place. It's accepted if it has a final name, once nobody has it open for writing. The same goes for one that arrives while Linux's queue of changes is overflowing.
+- **Will the spooler run as root?** Linux only tells root and a file's owner that it's open. Any other spooler goes by the changes that it has seen: a file waits if it was created in incoming/, written to and not yet closed, or if it was written to after its rename. A file that's renamed while it's open is still taken too early if it was begun in another folder or before the spooler started, or was closed and opened again.
 - **What if a file that was written in place changes while the spooler isn't running?** A rename leaves no trace but the file's change time. So it counts as renamed only if that time is later and its size, modification time, mode, owner and links are the same. A change that alters none of those, such as a chmod to the mode that it has, passes for a rename. A file that's both edited and renamed back to the same name has to be renamed once more.
 - **Do pages count forever?** They don't, or a newcomer could shut out a long-time user until the totals were level. See "Taking turns" in README.md.
 - **May a front end make up users?** It may name anyone, and each new user starts with no pages. So a front end that used a new name for every job could keep someone who has already printed waiting for good. Front ends are trusted not to.

@@ -6,6 +6,7 @@ import system
 import tasks
 import unix
 import ./arrivals { Arrivals }
+import ./drafts { Drafts }
 import ./fair_share { Pages }
 import ./jobs { Event, Job, Rejection }
 import ./journal { Journal }
@@ -33,6 +34,7 @@ type Intake {
   new_job: tasks.Notify,
   watch: file_watch.TreeWatch,
   arrivals: Arrivals = Arrivals.new(),
+  drafts: Drafts = Drafts.new(),
 }
 
 // Runs until the task is canceled, and wakes `new_job` whenever it has recorded one.
@@ -91,7 +93,9 @@ fn Intake.note_changes(edit self, wait: Duration) -> ignorable Size {
   // These changes won't be reported again, so stopping mustn't keep a file from being marked.
   tasks.uncanceled(forever, () => {
     for change in changes {
-      @note_change(change.kind, system.decode_file_name(change.name))
+      name = system.decode_file_name(change.name)
+      @drafts.note(change.kind, name, change.move_id)
+      @note_change(change.kind, name)
     }
   })
 
@@ -179,13 +183,18 @@ fn Intake.take_if_ready(edit self, name: Str) -> Bool {
     taken == name
       and (old @arrivals).by_name.has(name)
       and last Spool.is_open_for_writing(_, name) returned is_open
-      and (is_open == false or (is_open is none and not (old @arrivals).is_being_written(name)))
+      and (is_open == false
+        or (is_open is none
+          and not (old @arrivals).is_being_written(name)
+          and not (old @drafts).is_open(name)))
   }
 
   // Such a file is never passed over, and one arrival is only taken once.
   claim if succeeds and (old @arrivals).by_name.has(name) {
     last Spool.is_open_for_writing(_, name) returned is_open
-      and result == (old @arrivals).is_ready(name, is_open)
+      and result
+        == ((old @arrivals).is_ready(name, is_open)
+          and not (is_open is none and (old @drafts).is_open(name)))
   }
 
   claim if succeeds and result {
@@ -193,7 +202,9 @@ fn Intake.take_if_ready(edit self, name: Str) -> Bool {
   }
 
   if not @arrivals.by_name.has(name) { return false }
-  if not @arrivals.is_ready(name, @spool.is_open_for_writing(name)) { return false }
+  is_open = @spool.is_open_for_writing(name)
+  if is_open is none and @drafts.is_open(name) { return false }
+  if not @arrivals.is_ready(name, is_open) { return false }
 
   @arrivals.forget(name)
   @spool.take_file(name, @journal.queues.next_id) catch e {
