@@ -1,0 +1,83 @@
+#!/usr/bin/env python3
+# Checks that what users do to their own files can't stop the built program, $PROGRAM.
+#
+# A user who keeps a file open, even just for reading, can still reach it after it has been taken.
+import contextlib
+import os
+import subprocess
+import time
+
+PROGRAM = os.environ["PROGRAM"]
+
+
+class Spooler:
+    def __init__(self, folder):
+        self.folder = folder
+        self.process = subprocess.Popen(
+            [PROGRAM, "--spool", folder, "run", "--printer", "cat"],
+            stdout=subprocess.DEVNULL,
+            stderr=open(f"{folder}.log", "w"),
+        )
+
+    def incoming(self, name):
+        return f"{self.folder}/incoming/{name}"
+
+    def wait_until(self, what, is_done, seconds=60):
+        deadline = time.monotonic() + seconds
+        while not is_done():
+            assert self.process.poll() is None, f"it exited: {self.log()[-300:]}"
+            assert time.monotonic() < deadline, f"timed out waiting until {what}"
+            time.sleep(0.001)
+
+    def log(self):
+        with open(f"{self.folder}.log") as log:
+            return log.read()
+
+    def outcome(self, name):
+        history = subprocess.check_output([PROGRAM, "--spool", self.folder, "history"], text=True)
+        rows = [line.split(maxsplit=5) for line in history.splitlines()]
+        return next((row[5] for row in rows if row[4] == name), None)
+
+    def submit(self, name, contents="hello\n"):
+        """Returns a descriptor that has the file open for reading."""
+        draft = self.incoming("draft.tmp")
+        with open(draft, "w") as file:
+            file.write(contents)
+        kept = os.open(draft, os.O_RDONLY)
+        os.rename(draft, self.incoming(name))
+        return kept
+
+    def check_prints(self, name):
+        os.close(self.submit(name))
+        self.wait_until(f"{name} is printed", lambda: self.outcome(name) == "printed")
+
+
+@contextlib.contextmanager
+def running(folder):
+    spooler = Spooler(folder)
+    try:
+        spooler.wait_until("it's set up", lambda: os.path.isdir(spooler.incoming("")))
+        spooler.check_prints("first")
+        yield spooler
+        spooler.process.terminate()
+        assert spooler.process.wait(60) == 0
+    finally:
+        spooler.process.kill()
+
+
+def cut_short_while_counted(spooler):
+    def bytes_read():
+        with open(f"/proc/{spooler.process.pid}/io") as counts:
+            return int(counts.readline().split()[1])
+
+    before = bytes_read()
+    kept = spooler.submit("essay", "line\n" * 20_000_000)
+    spooler.wait_until("it's being counted", lambda: bytes_read() > before + 1_000_000)
+    os.truncate(f"/proc/self/fd/{kept}", 5)
+    spooler.check_prints("next")
+    spooler.wait_until("it has an outcome", lambda: spooler.outcome("essay"))
+
+
+for case in [cut_short_while_counted]:
+    with running(case.__name__) as spooler:
+        case(spooler)
