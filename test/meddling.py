@@ -4,6 +4,7 @@
 # A user who keeps a file open, even just for reading, can still reach it after it has been taken.
 import contextlib
 import os
+import random
 import subprocess
 import time
 
@@ -78,6 +79,53 @@ def cut_short_while_counted(spooler):
     spooler.wait_until("it has an outcome", lambda: spooler.outcome("essay"))
 
 
-for case in [cut_short_while_counted]:
+def random_meddling(spooler):
+    chance = random.Random(1)
+    kept = [spooler.submit("a")]
+
+    def path():
+        return spooler.incoming(chance.choice(["a", "b", "c.tmp"]))
+
+    def submit():
+        kept.append(spooler.submit(chance.choice("ab"), "x" * chance.choice([0, 1, 1_000_000])))
+        if len(kept) > 4:
+            os.close(kept.pop(0))
+
+    def rename_in(make):
+        make(spooler.incoming("odd.tmp"))
+        try:
+            os.rename(spooler.incoming("odd.tmp"), path())
+        except IsADirectoryError:
+            os.remove(spooler.incoming("odd.tmp"))
+
+    def reach():
+        return f"/proc/self/fd/{chance.choice(kept)}"
+
+    actions = [
+        submit,
+        submit,
+        lambda: os.rename(path(), path()),
+        lambda: os.remove(path()),
+        lambda: os.mkdir(path()),
+        lambda: os.rmdir(path()),
+        lambda: os.link(path(), path(), follow_symlinks=False),
+        lambda: open(path(), "x").close(),
+        lambda: rename_in(os.mkfifo),
+        lambda: rename_in(lambda at: os.symlink(chance.choice(["a", "b", "../state"]), at)),
+        lambda: os.truncate(reach(), chance.choice([0, 5, 2_000_000])),
+        lambda: os.chmod(reach(), chance.choice([0, 0o644])),
+        lambda: os.utime(reach(), (0, chance.choice([-(2**31), 2**33]))),
+        lambda: open(reach(), "a").close(),
+        lambda: time.sleep(chance.random() / 200),
+    ]
+
+    for _ in range(10_000):
+        with contextlib.suppress(OSError):  # Many don't fit what's in the folder just then.
+            chance.choice(actions)()
+
+    spooler.check_prints("next")
+
+
+for case in [cut_short_while_counted, random_meddling]:
     with running(case.__name__) as spooler:
         case(spooler)
