@@ -279,6 +279,8 @@ fn Intake.check_document(self, id: Int, name: Str, details: unix.Metadata) -> Pa
     match e {
       pages.Problem(problem) => fail Unfit { reason: problem.message }
       io.Error { reason: :denied, .. } => fail Unfit { reason: "the spooler may not read it" }
+      // It became shorter. A user who has kept it open can still reach it through /proc.
+      io.Error { reason: :busy, .. } => fail Unfit { reason: "it was still in use" }
       io.Error(failure) => fail failure
     }
   }
