@@ -4,7 +4,7 @@ import file_details
 import io
 import server/scenarios {
   CommandResult, HostProcess, check_all_or_nothing, check_concurrent, main_host, power_loss,
-  read_file, remove_file, run_command, start_command, wait, write_file,
+  read_file, remove_file, run_command, set_disk_fault, start_command, wait, write_file,
 }
 import system { FileTime }
 
@@ -403,6 +403,55 @@ test "a file that's removed just as it's being taken doesn't stop the spooler" {
     })
 
     submit("essay")
+    expect is_accepted("essay")
+  })
+}
+
+// On a disk whose syncs take 100 ms, each of these comes while the one before is being marked.
+fn keep_spooler_marking(count: Int) {
+  for number in 0..count {
+    io.open_to_write(incoming("mistake{number}"), durable: false).add("hello")
+    _ = tasks.sleep(150ms)
+  }
+}
+
+test "a file that's replaced by one written in place isn't taken, even if the disk is slow" {
+  with_machine(() => {
+    _ = start_spooler()
+    set_disk_fault(:slow(100ms))
+    delay = 25ms + each(0..10) * 50ms
+    mistakes = each(0, 2)
+    as_user(() => {
+      io.save(incoming("draft.tmp"), "hello", durable: false)
+      io.rename(incoming("draft.tmp"), incoming("essay"), durable: false)
+      keep_spooler_marking(mistakes)
+      _ = tasks.sleep(delay)
+      io.remove(incoming("essay"), durable: false)
+      io.open_to_write(incoming("essay"), durable: false).add("the first half")
+    })
+
+    wait(print_time * 2)
+    expect read_file("spool/incoming/essay") == "the first half"
+  })
+}
+
+test "a file that's open isn't taken if it's renamed away and back just as it's looked at" {
+  with_machine(() => {
+    _ = start_unprivileged_spooler()
+    set_disk_fault(:slow(100ms))
+    delay = 25ms + each(0..10) * 50ms
+    as_user(() => {
+      file = create_for_ann("draft.tmp")
+      file.add("the first half")
+      io.rename(incoming("draft.tmp"), incoming("essay"), durable: false)
+      keep_spooler_marking(2)
+      io.rename(incoming("essay"), incoming("draft.tmp"), durable: false)
+      _ = tasks.sleep(delay)
+      io.rename(incoming("draft.tmp"), incoming("essay"), durable: false)
+      _ = tasks.sleep(10s)
+      expect io.exists(incoming("essay"))
+    })
+
     expect is_accepted("essay")
   })
 }
