@@ -189,6 +189,11 @@ fn Intake.take_if_ready(edit self, name: Str) -> Bool {
           and not (old @drafts).is_open(name)))
   }
 
+  // Its user can swap it until it's moved, so nothing waits for the disk before that.
+  claim before io.rename(_, _, durable) {
+    not durable and io.make_folders never called and Disk.sync_yielding never called
+  }
+
   // Such a file is never passed over, and one arrival is only taken once.
   claim if succeeds and (old @arrivals).by_name.has(name) {
     last Spool.is_open_for_writing(_, name) returned is_open
