@@ -22,9 +22,8 @@ const recheck_interval = 1s
 const last_look_quiet = 10ms
 const last_look_limit = 1s
 
-// A read of the watch has room for over 200 changes, so one that returns fewer than this has caught
-// up. The limit on reads is enough for the 16,384 changes that Linux queues by default.
-const long_read = 100
+// A read of the watch has room for over 200 changes, so this is enough for the 16,384 that Linux
+// queues by default.
 const max_reads = 200
 
 type Intake {
@@ -65,10 +64,11 @@ fn Intake.serve(edit self) {
 
 fn is_subfolder(_path: [u8], is_folder: Bool) -> Bool { is_folder }
 
-// Reads the changes made so far. A user who keeps making more can't hold this up for good.
+// Reads changes until there are none, since more can come while a file is being marked. A user who
+// keeps making them can't hold this up for good.
 fn Intake.catch_up(edit self) {
   for _ in 0..max_reads {
-    if @note_changes(1ms) < long_read { return }
+    if @note_changes(1ms) == 0 { return }
   }
 }
 
@@ -167,7 +167,9 @@ fn Intake.list_incoming(edit self) {
 fn Intake.take_arrivals(edit self) -> Bool {
   var has_taken = false
   for name in @arrivals.oldest_first() {
-    // In a long batch, the file may have been replaced by now.
+    @spool.make_job_folder(@journal.queues.next_id)
+
+    // The file may have been replaced by now, so nothing slow comes between this and the move.
     @catch_up()
     if tasks.is_canceled() { break }
     if @take_if_ready(name) { has_taken = true }
@@ -263,7 +265,10 @@ fn Intake.examine(self, id: Int, name: Str) -> Event {
 type Unfit { reason: Text }
 
 fn Intake.check_document(self, id: Int, name: Str, details: unix.Metadata) -> Pages {
-  claim if succeeds { details.kind is :file and details.links <= 1 }
+  claim if succeeds {
+    details.kind is :file and details.links <= 1 and io.File.sync returned _
+  }
+
   claim if succeeds {
     last io.is_open_for_writing(path) returned is_open
       and path.display() == @spool.job_file(id, name).display()
@@ -280,7 +285,11 @@ fn Intake.check_document(self, id: Int, name: Str, details: unix.Metadata) -> Pa
     fail Unfit { reason: "it was still open for writing" }
   }
 
-  pages.count(name, @spool.open_document(id, name)) catch e {
+  {
+    document = @spool.open_document(id, name)
+    document.sync()  // Its user needn't have.
+    pages.count(name, document)
+  } catch e {
     match e {
       pages.Problem(problem) => fail Unfit { reason: problem.message }
       io.Error { reason: :denied, .. } => fail Unfit { reason: "the spooler may not read it" }

@@ -6,6 +6,7 @@ import server/scenarios {
   CommandResult, HostProcess, check_all_or_nothing, check_concurrent, main_host, power_loss,
   read_file, remove_file, run_command, set_disk_fault, start_command, wait, write_file,
 }
+import sim
 import system { FileTime }
 
 with scenarios
@@ -329,12 +330,7 @@ fn draft_name(number: DraftName) -> Text {
 
 type Handling = write | rename(DraftName) | another_job | pause
 
-test "a new file is taken once it's renamed and closed, whatever comes between" (
-  is_root: Bool,
-  first_name: DraftName,
-  steps: [Handling; 5],
-) {
-  set_time_limit(120s)
+fn check_waits_for_close(is_root: Bool, first_name: DraftName, steps: [Handling]) {
   with_machine(() => {
     _ = start_unprivileged_spooler()
     as_user(() => {
@@ -369,6 +365,19 @@ test "a new file is taken once it's renamed and closed, whatever comes between" 
     wait(print_time * (steps.size + 1))
     expect sent().count("thesis") == 1 and not sent().contains("essay")
   })
+}
+
+test "a new file is taken once it's renamed and closed, whatever comes between" (
+  is_root: Bool,
+  first_name: DraftName,
+  steps: [Handling; 5],
+) {
+  set_time_limit(120s)
+  check_waits_for_close(is_root, first_name, steps)
+}
+
+test "an open file isn't taken for closed because its name was missing for a moment" {
+  check_waits_for_close(false, 3, [:rename(3), :rename(2), :rename(0), :rename(2), :write])
 }
 
 test "a file that's renamed too early is still accepted if it's closed after a restart" {
@@ -416,6 +425,8 @@ fn keep_spooler_marking(count: Int) {
 }
 
 test "a file that's replaced by one written in place isn't taken, even if the disk is slow" {
+  // Linux hands over the queued changes at once. A late reply would miss the spooler's 1 ms poll.
+  sim.set_max_delay(0ms)
   with_machine(() => {
     _ = start_spooler()
     set_disk_fault(:slow(100ms))
@@ -571,6 +582,22 @@ test "a job that was printing when the spooler was killed isn't sent again" {
     second = start_spooler()
     expect sent() == "ann@1 ann@2"
     expect second.stderr() == "job 1 of ann: interrupted: it may have printed\n"
+  })
+}
+
+test "a job that's queued outlasts a power cut, though its user didn't sync it" {
+  with_machine(() => {
+    _ = start_spooler()
+    submit("first")
+    as_user(() => {
+      io.save(incoming("draft.tmp"), "hello", durable: false)
+      io.rename(incoming("draft.tmp"), incoming("essay"), durable: false)
+    })
+
+    expect is_accepted("essay")
+    power_loss()
+    expect read_file("spool/state/jobs/2/essay") == "hello"
+    expect read_file("spool/incoming/essay") is none
   })
 }
 

@@ -30,6 +30,7 @@ pub fn Spool.set_up(self) -> io.Lock {
   io.make_private_folders(@jobs())
   io.make_private_folders(@unrenamed())
   lock = io.lock("{@top}/state/lock", 0s)
+  io.sync(@jobs())  // A run that was killed may have made the next job's folder.
 
   if not io.exists(@journal()) {
     // A new journal would reuse these jobs' ids, and take their files for new ones.
@@ -56,17 +57,26 @@ pub fn Spool.is_open_for_writing(self, name: Str) -> Bool? {
   claim if succeeds {
     last io.is_open_for_writing(path) returned is_open
       and path.display() == @incoming_file(name).display()
-      and result == is_open
+      and (result == is_open or (result is none and is_open == false))
   }
 
-  io.is_open_for_writing(@incoming_file(name))
+  is_open = io.is_open_for_writing(@incoming_file(name))
+
+  // A missing file isn't open, but that says nothing of one that's then renamed back.
+  if is_open == false and io.stat_no_follow(@incoming_file(name)) is none { none } else { is_open }
 }
 
-// Moves a file from incoming/ to a job's folder. No crash can lose it, but one may leave the move
-// for `finish_taking` to complete.
+pub fn Spool.make_job_folder(self, id: Int) {
+  if not io.exists(@job_folder(id)) { io.make_folders(@job_folder(id)) }
+}
+
+// Moves a file from incoming/ to the folder that `make_job_folder` made. No crash can lose it, but
+// one may leave the move for `finish_taking` to complete.
 pub fn Spool.take_file(self, name: Str, id: Int) {
-  io.make_folders(@job_folder(id))
-  io.rename(@incoming_file(name), @job_file(id, name))
+  // A durable rename would first sync the file, and its user could swap it meanwhile.
+  io.rename(@incoming_file(name), @job_file(id, name), durable: false)
+  io.sync_parent(@job_file(id, name))
+  io.sync_parent(@incoming_file(name))
 }
 
 // A move syncs its two folders one after the other. A power cut in between can leave the file in
