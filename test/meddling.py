@@ -1,21 +1,24 @@
 #!/usr/bin/env python3
-# Checks that what users do to their own files can't stop the built program, $PROGRAM.
+# Checks that what users do to their own files can't stop or hold up the built program, $PROGRAM.
 #
 # A user who keeps a file open, even just for reading, can still reach it after it has been taken.
 import contextlib
+import fcntl
 import os
 import random
+import signal
 import subprocess
 import time
 
 PROGRAM = os.environ["PROGRAM"]
+PRINTER = "cat; while [ -e jam ]; do sleep 0.05; done"
 
 
 class Spooler:
     def __init__(self, folder):
         self.folder = folder
         self.process = subprocess.Popen(
-            [PROGRAM, "--spool", folder, "run", "--printer", "cat"],
+            [PROGRAM, "--spool", folder, "run", "--printer", "sh", "--", "-c", PRINTER],
             stdout=subprocess.DEVNULL,
             stderr=open(f"{folder}.log", "w"),
         )
@@ -23,7 +26,7 @@ class Spooler:
     def incoming(self, name):
         return f"{self.folder}/incoming/{name}"
 
-    def wait_until(self, what, is_done, seconds=60):
+    def wait_until(self, what, is_done, seconds=120):
         deadline = time.monotonic() + seconds
         while not is_done():
             assert self.process.poll() is None, f"it exited: {self.log()[-300:]}"
@@ -79,6 +82,44 @@ def cut_short_while_counted(spooler):
     spooler.wait_until("it has an outcome", lambda: spooler.outcome("essay"))
 
 
+def lease(kept):
+    """Makes anyone else's open of the file wait, as Samba does for a client that has gone quiet."""
+    signal.signal(signal.SIGIO, signal.SIG_IGN)
+    fcntl.fcntl(kept, fcntl.F_SETLEASE, fcntl.F_WRLCK)
+
+
+def check_prints_promptly(spooler, name):
+    start = time.monotonic()
+    spooler.check_prints(name)
+    seconds = time.monotonic() - start
+    assert seconds < 20, f"a lease held up another job for {seconds:.0f} s"
+
+
+def leased_in_incoming(spooler):
+    spooler.process.send_signal(signal.SIGSTOP)
+    os.waitid(os.P_PID, spooler.process.pid, os.WSTOPPED)
+    renamed = spooler.submit("renamed")
+    in_place = os.open(spooler.incoming("in-place"), os.O_RDONLY | os.O_CREAT)
+    lease(renamed)
+    lease(in_place)
+    spooler.process.send_signal(signal.SIGCONT)
+    check_prints_promptly(spooler, "next")
+    os.close(renamed)
+    spooler.wait_until("it's printed after all", lambda: spooler.outcome("renamed") == "printed")
+
+
+def leased_while_queued(spooler):
+    open("jam", "w").close()
+    os.close(spooler.submit("jammed"))
+    kept = spooler.submit("essay")
+    os.close(spooler.submit("behind"))
+    spooler.wait_until("all are taken", lambda: not os.listdir(spooler.incoming("")))
+    lease(kept)
+    os.remove("jam")
+    check_prints_promptly(spooler, "next")
+    assert spooler.outcome("essay") == "failed: can't read its file: it's busy"
+
+
 def random_meddling(spooler):
     chance = random.Random(1)
     kept = [spooler.submit("a")]
@@ -126,6 +167,6 @@ def random_meddling(spooler):
     spooler.check_prints("next")
 
 
-for case in [cut_short_while_counted, random_meddling]:
+for case in [cut_short_while_counted, leased_in_incoming, leased_while_queued, random_meddling]:
     with running(case.__name__) as spooler:
         case(spooler)
