@@ -11,6 +11,7 @@ import ./dispatch
 import ./fair_share { Weight }
 import ./intake
 import ./journal { Journal }
+import ./leases
 import ./owners { FrontEnds }
 import ./printer { Printer }
 import ./reports
@@ -36,6 +37,10 @@ claim never uses io.rename except [Spool.take_file, Spool.set_up]
 claim never uses Arrivals.note except [intake.Intake.note_change]
 claim never uses intake.Intake.note_change except [intake.Intake.note_changes]
 claim never uses Arrivals.start_over except [intake.Intake.list_incoming]
+
+// No user can hold the spooler up for long by making an open of their file wait.
+claim before io.Folder.open(_, _) inside leases.open_within { true }
+claim before io.is_open_for_writing(_) inside leases.open_within { true }
 
 // Shares a printer fairly among the users who drop files into a spool folder.
 data Options {
