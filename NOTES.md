@@ -20,6 +20,7 @@
 - A name that begins with a dot is temporary too.
 - A file that's seen being written under its final name is left in incoming/, with a line in the log then and at each start, until it's renamed. That includes one that's linked there or moved in from another disk, and it holds across restarts and power cuts.
 - A file that's renamed while it's still open for writing waits until it's closed. One that's opened for writing at the very moment that it's taken, or cut short while its pages are counted, is rejected, and the history says why.
+- A file that its user holds a lease on, as Samba may, waits in incoming/ until the lease ends. If a job's file is leased for over a second after it's taken, the job is rejected or fails.
 - Folders in incoming/ are ignored. Links, files with a second hard link, other special files, and files that are empty or unreadable are rejected, and the history says why.
 - The spooler makes incoming/ with mode 1733, so users can add files but can't list or replace each other's. It has to be on the same disk as state/.
 - An owner who isn't in /etc/passwd goes by their number.

@@ -10,6 +10,7 @@ import ./drafts { Drafts }
 import ./fair_share { Pages }
 import ./jobs { Event, Job, Rejection }
 import ./journal { Journal }
+import ./leases
 import ./owners { FrontEnds }
 import ./pages
 import ./spool { Spool }
@@ -280,12 +281,13 @@ fn Intake.check_document(self, id: Int, name: Str, details: unix.Metadata) -> Pa
   // Anyone may have made the other link, to print a file that isn't theirs.
   if details.links > 1 { fail Unfit { reason: "it has another hard link" } }
 
-  // It was closed before the move, but its user could open it again until then.
-  if io.is_open_for_writing(@spool.job_file(id, name)) == true {
-    fail Unfit { reason: "it was still open for writing" }
-  }
-
   {
+    // It was closed before the move, but its user could open it again until then.
+    file = @spool.job_file(id, name)
+    if leases.open_within(leases.long_limit, () => io.is_open_for_writing(file)) == true {
+      fail Unfit { reason: "it was still open for writing" }
+    }
+
     document = @spool.open_document(id, name)
     document.sync()  // Its user needn't have.
     pages.count(name, document)
@@ -293,9 +295,10 @@ fn Intake.check_document(self, id: Int, name: Str, details: unix.Metadata) -> Pa
     match e {
       pages.Problem(problem) => fail Unfit { reason: problem.message }
       io.Error { reason: :denied, .. } => fail Unfit { reason: "the spooler may not read it" }
-      // It became shorter. A user who has kept it open can still reach it through /proc.
+      // It was cut short or leased. A user who has kept it open can still reach it through /proc.
       io.Error { reason: :busy, .. } => fail Unfit { reason: "it was still in use" }
       io.Error(failure) => fail failure
+      Unfit(unfit) => fail unfit
     }
   }
 }

@@ -8,6 +8,7 @@
 import file_details
 import io
 import ./journal { Damaged, Journal }
+import ./leases
 
 pub type Spool { top: Path }
 
@@ -52,18 +53,28 @@ pub fn Spool.set_up(self) -> io.Lock {
   lock
 }
 
-// Returns none if the system can't tell.
+// Returns none if the system can't tell. A file that its user holds a lease on counts as open.
 pub fn Spool.is_open_for_writing(self, name: Str) -> Bool? {
-  claim if succeeds {
-    last io.is_open_for_writing(path) returned is_open
-      and path.display() == @incoming_file(name).display()
+  claim if succeeds and result != true {
+    last io.is_open_for_writing(asked) returned is_open
+      and asked.display() == @incoming_file(name).display()
       and (result == is_open or (result is none and is_open == false))
   }
 
-  is_open = io.is_open_for_writing(@incoming_file(name))
+  claim if succeeds and result == true {
+    io.is_open_for_writing returned true or leases.open_within failed
+  }
+
+  path = @incoming_file(name)
+  is_open = leases.open_within(
+    leases.short_limit,
+    () => io.is_open_for_writing(path),
+  ) catch io.Error { reason: :busy, .. } {
+    return true
+  }
 
   // A missing file isn't open, but that says nothing of one that's then renamed back.
-  if is_open == false and io.stat_no_follow(@incoming_file(name)) is none { none } else { is_open }
+  if is_open == false and io.stat_no_follow(path) is none { none } else { is_open }
 }
 
 pub fn Spool.make_job_folder(self, id: Int) {
@@ -102,7 +113,8 @@ pub fn Spool.taken_file(self, id: Int) -> Text? {
 
 // Opens a job's file without following a link, which could lead to a file that its user can't read.
 pub fn Spool.open_document(self, id: Int, name: Str) -> io.File {
-  io.Folder.open_to_read(@job_folder(id)).open(name)
+  folder = io.Folder.open_to_read(@job_folder(id))
+  leases.open_within(leases.long_limit, () => folder.open(name))
 }
 
 // Removes the file of a job that was printed or cancelled. Those of other jobs are kept, since they

@@ -6,6 +6,7 @@ import file_details
 import io
 import json { Json }
 import system { FileTime }
+import ./leases
 import ./spool { Spool }
 
 data Mark {
@@ -53,7 +54,8 @@ fn look_at(folder: Spool, name: Str) -> Mark? {
 // Without this time, a new file may be taken for the marked one. That only leaves it waiting, so
 // any failure is passed over.
 fn creation_time(folder: Spool, name: Str) -> Int? {
-  file = io.Folder.open_to_read(folder.incoming()).open(name) catch _ { return none }
+  incoming = io.Folder.open_to_read(folder.incoming()) catch _ { return none }
+  file = leases.open_within(leases.short_limit, () => incoming.open(name)) catch _ { return none }
   :ok(identity) = FileInfo.id_of(file.handle) else return none
   identity.created
 }
