@@ -42,3 +42,10 @@ test "before a job is sent, its start and every earlier job's outcome are on the
   expect before Exec.spawn(_, _) { count_on_disk("finished") == Exec.spawn.calls.size }
   expect before Exec.spawn(_, _) { count_on_disk("started") == Exec.spawn.calls.size + 1 }
 }
+
+test "a job whose command is lost track of isn't called printed, and keeps its file" {
+  Exec.wait.answer_next(:closed)
+  print_three_jobs("lp")
+  expect count_on_disk("unknown") == 1 and count_on_disk("printed") == 2
+  expect Fs.files.has("spool/state/jobs/1/doc") and not Fs.files.has("spool/state/jobs/2/doc")
+}

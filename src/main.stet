@@ -16,6 +16,7 @@ import ./owners { FrontEnds }
 import ./printer { Printer }
 import ./reports
 import ./spool { Spool }
+import ./unrenamed
 
 // The printer command is only started by `print_next`, whose claims say when.
 claim never uses programs except [Printer.find, Printer.send]
@@ -24,6 +25,8 @@ claim never uses dispatch.print_next except [dispatch.run]
 
 // A job's file is only removed once it's printed or cancelled.
 claim never uses Spool.discard except [dispatch.print_next, admin.cancel, Spool.recover]
+claim never uses io.remove_tree except [Spool.discard]
+claim never uses io.remove except [Spool.discard, Spool.finish_taking, unrenamed.unmark]
 
 // No file is ever taken under a temporary name.
 claim before Spool.take_file(_, name, _) {
