@@ -23,9 +23,14 @@ const recheck_interval = 1s
 const last_look_quiet = 10ms
 const last_look_limit = 1s
 
-// A read of the watch has room for over 200 changes, so this is enough for the 16,384 that Linux
-// queues by default.
+// A read of the watch has room for over 200 changes, so one that returns fewer than this has caught
+// up. The limit on reads is enough for the 16,384 changes that Linux queues by default.
+const long_read = 100
 const max_reads = 200
+
+// After a read whose changes took longer than this to note, as marking a file does, more may be
+// due.
+const stale_after = 2ms
 
 type Intake {
   spool: Spool,
@@ -65,11 +70,12 @@ fn Intake.serve(edit self) {
 
 fn is_subfolder(_path: [u8], is_folder: Bool) -> Bool { is_folder }
 
-// Reads changes until there are none, since more can come while a file is being marked. A user who
-// keeps making them can't hold this up for good.
+// Reads the changes made so far. A user who keeps making more can't hold this up for good.
 fn Intake.catch_up(edit self) {
   for _ in 0..max_reads {
-    if @note_changes(1ms) == 0 { return }
+    start = Clock.monotonic()
+    count = @note_changes(1ms)
+    if count == 0 or (count < long_read and Clock.monotonic() - start <= stale_after) { return }
   }
 }
 
