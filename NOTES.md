@@ -4,9 +4,16 @@
 - **Who says how many pages a job has?** The spec doesn't say. The spooler counts plain text itself. It can't count other formats, so their names give the count, and it believes them. Someone who understates a count gets more than their share, though they still can't starve anyone.
 - **What about a file that arrives while the spooler isn't running?** Linux doesn't record whether it was renamed or written in place. It's accepted if it has a final name, once nobody has it open for writing. The same goes for one that arrives while Linux's queue of changes is overflowing.
 - **Will the spooler run as root?** Linux only tells root and a file's owner that it's open. Any other spooler goes by the changes that it has seen: a file waits if it was created in incoming/, written to and not yet closed, or if it was written to after its rename. A file that's renamed while it's open is still taken too early if it was begun in another folder or before the spooler started, or was closed and opened again.
-- **What if a file that was written in place changes while the spooler isn't running?** A rename leaves no trace but the file's change time. So it counts as renamed only if that time is later and its size, modification time, mode, owner and links are the same. A change that alters none of those, such as a chmod to the mode that it has, passes for a rename. A file that's both edited and renamed back to the same name has to be renamed once more.
+- **What if a file that was written in place changes while the spooler isn't running?** A rename leaves no trace but the file's change time. So it counts as renamed only if that time is later and its size, modification time, mode, owner and links are the same. A change that alters none of those passes for a rename, so a `chmod -R` or `chown -R` in a start script can get half a document printed. A file that's both edited and renamed back to the same name has to be renamed once more. The alternative is never to release the same file under the same name, and then any that's renamed away and back unseen waits for one more rename.
 - **Do pages count forever?** They don't, or a newcomer could shut out a long-time user until the totals were level. See "Taking turns" in README.md.
 - **May a front end make up users?** It may name anyone, and each new user starts with no pages. So a front end that used a new name for every job could keep someone who has already printed waiting for good. Front ends are trusted not to.
+- **Should a lower weight count against pages that were already sent?** It does, for those of the current round. Someone who printed 90 pages at weight 100 and is put back to 1 waits for 90 pages of each other user's. The alternative is to scale their count with the weight.
+- **Should the queue pause when the printer fails?** It doesn't, so a printer that's switched off can fail every waiting job in seconds. Their files are kept, but have to be submitted again. The alternative is to pause after a few failures in a row.
+- **What if the journal's last line is damaged?** It can't be told from one that a crash cut short, so it's dropped. If it was a job's start, that job is sent again. The alternative is to stop and ask for a person, which would also happen after some power cuts.
+- **How far are users trusted?** Jobs are moved and not copied, and there are no quotas.
+  - A user who keeps their file open, even for reading, can change it after it's counted.
+  - A user who can rename someone else's file, as in a shared folder, can have it printed in that person's name and removed.
+  - Files are taken one at a time, so a user can delay everyone's new jobs: by about 5 s with 1 GB of text, or 10 s with 5,000 files that are left open. One who fills the disk stops the spooler.
 
 ## Rules that must always hold
 1. My file isn't taken while it has a temporary name, or while I'm still writing it.
@@ -30,7 +37,7 @@
 - A job that fails still costs its pages. One that's cancelled costs nothing, and its file is removed.
 - A job that's printing can't be cancelled. `cancel` goes on with the other jobs that it was given, and exits with 1.
 - A job that was printing when the spooler died is recorded as interrupted by the next run, and isn't sent again. Until then it's listed as printing.
-- A job lasts until every process that its command started has ended.
+- A job lasts until every process that its command started has ended. If the helper process that tracks them, stet-exec, is killed with SIGKILL, the job fails and what's left of it can overlap the next.
 - If the printer command exits with an error, the next job goes ahead. If it can't be started at all, that job fails and the spooler exits with 1, leaving the rest queued.
 - The spooler also exits with 1 if its disk fails or is full, if its journal is damaged, if incoming/ is moved or removed, or if another spooler has the folder. A wrong command line exits with 2.
 - The administrator's commands need a spool folder that `run` has set up.
