@@ -198,6 +198,87 @@ test "a change to a file that was written in place isn't mistaken for a rename a
   })
 }
 
+// Returns the spooler, which is ignoring "half" in incoming/report.
+fn start_with_half_report() -> HostProcess {
+  spooler = start_spooler()
+  as_user(() => {
+    file = io.open_to_write(incoming("report"))
+    file.add("half")
+    file.sync()
+  })
+
+  wait(1s)
+  expect spooler.stderr().contains("ignoring report until it's renamed")
+  spooler
+}
+
+fn start_and_check_report_is_ignored() -> HostProcess {
+  spooler = start_spooler()
+  expect sent() == "" and admin("history").stdout.lines().size <= 1
+  expect read_file("spool/incoming/report") == "half"
+  expect spooler.stderr().contains("ignoring report until it's renamed")
+  spooler
+}
+
+// The job has to be printing already.
+fn check_only_job_is(name: Str, contents: Str) {
+  expect read_file("spool/state/jobs/1/{name}") == contents
+  wait(print_time * 2)
+  expect sent() == name and admin("history").stdout.contains("{name}  printed")
+}
+
+test "a chmod that changes nothing doesn't get a half-written file printed" {
+  with_machine(() => {
+    stop(start_with_half_report())
+    as_user(() => {
+      details = file_details.metadata(incoming("report"), follow: false) else panic("it's gone")
+      file_details.chmod(incoming("report"), details.mode)
+    })
+
+    _ = start_and_check_report_is_ignored()
+    as_user(() => io.rename(incoming("report"), incoming("report2")))
+    wait(1s)
+    check_only_job_is("report2", "half")
+  })
+}
+
+test "changes that are undone after a kill don't get a half-written file printed" {
+  with_machine(() => {
+    start_with_half_report().signal(:kill)
+    as_user(() => {
+      report = incoming("report")
+      details = file_details.metadata(report, follow: false) else panic("it's gone")
+      file_details.chmod(report, 0o600)
+      file_details.chmod(report, details.mode)
+      file_details.chown(report, details.user, none)
+      file_details.make_hard_link(report, incoming("report.tmp"))
+      io.remove(incoming("report.tmp"))
+    })
+
+    for _ in 0..2 { stop(start_and_check_report_is_ignored()) }
+  })
+}
+
+test "a rename away and back only counts if the spooler sees it" {
+  with_machine(() => {
+    stop(start_with_half_report())
+    rename_away_and_back("report")
+    _ = start_and_check_report_is_ignored()
+    rename_away_and_back("report")
+    wait(1s)
+    check_only_job_is("report", "half")
+  })
+}
+
+test "a file that was written in place is accepted under another name, even if that's unseen" {
+  with_machine(() => {
+    stop(start_with_half_report())
+    as_user(() => io.rename(incoming("report"), incoming("report2")))
+    _ = start_spooler()
+    check_only_job_is("report2", "half")
+  })
+}
+
 test "a file that's written in place just before SIGTERM is still ignored after a restart" {
   with_machine(() => {
     spooler = start_spooler()
@@ -243,13 +324,10 @@ test "a file that was linked into place is still ignored after a restart" {
 
 test "a file that's renamed over one that was written in place is accepted after a restart" {
   with_machine(() => {
-    spooler = start_spooler()
-    write_in_place("essay")
-    wait(1s)
-    stop(spooler)
-    submit("essay")
+    stop(start_with_half_report())
+    submit("report", "whole")
     _ = start_spooler()
-    expect sent() == "essay"
+    check_only_job_is("report", "whole")
   })
 }
 

@@ -1,0 +1,77 @@
+#!/bin/sh
+# Tries files that were written in place against what the simulated machine lacks: reused inode
+# numbers, times of creation, and a queue of changes that overflows.
+set -eu
+
+fail() { echo "$case: $*"; cat log; exit 1; }
+
+# Waits up to 30 seconds for a command to succeed.
+await() {
+  for _ in $(seq 600); do
+    if "$@" > /dev/null 2>&1; then return; fi
+    sleep 0.05
+  done
+  fail "timed out waiting for: $*"
+}
+
+report=spool/incoming/report
+submit() { echo "$2" > spool/incoming/report.tmp && mv spool/incoming/report.tmp "spool/incoming/$1"; }
+same_chmod() { chmod "$(stat -c %a $report)" $report; }
+
+start() {
+  "$PROGRAM" --spool spool run --printer cat >> paper 2>> log &
+  pid=$!
+  await test -d spool/incoming
+}
+
+stop() { kill $pid && wait $pid; }
+suspend() { kill -STOP $pid && await grep 'T (stopped)' /proc/$pid/status; }
+resume() { kill -CONT $pid; }
+
+overflow() {
+  for _ in $(seq "$(cat /proc/sys/fs/inotify/max_queued_events)"); do
+    : > spool/incoming/noise.tmp
+  done
+}
+
+# Checks what has been printed since the last check. Jobs are printed in order, so nothing else is on
+# its way once a later one is out.
+check_printed() {
+  submit last last
+  await grep -x last paper
+  [ "$(xargs < paper)" = "${1:+$1 }last" ] || fail "it printed: $(xargs < paper)"
+  : > paper
+}
+
+chmod_during_overflow() {
+  suspend
+  overflow
+  same_chmod
+  resume
+  check_printed ""
+  [ "$(cat $report)" = half ] || fail "the file is gone"
+}
+
+# The new file may well get the old one's inode number, and then only its time of creation differs.
+removed_and_replaced_while_stopped() {
+  if [ "$(stat -c %W $report)" = 0 ]; then return; fi
+  stop
+  rm $report
+  submit report whole
+  start
+  await grep -x whole paper
+  check_printed whole
+}
+
+trap 'kill -9 $pid 2> /dev/null || true' EXIT
+for case in chmod_during_overflow removed_and_replaced_while_stopped; do
+  mkdir $case && cd $case
+  start
+  check_printed ""  # So it's watching by now.
+  echo half > $report
+  check_printed ""
+  grep -q 'ignoring report' log || fail "the log doesn't name the file"
+  $case
+  stop
+  cd ..
+done
