@@ -279,6 +279,74 @@ test "a file that was written in place is accepted under another name, even if t
   })
 }
 
+// What can be done to a file without renaming it. Many of these leave it looking as it did.
+type Touch =
+  | chmod(is_private: Bool)
+  | chown(is_anns: Bool)
+  | set_times(is_same: Bool)
+  | link
+  | unlink
+  | rewrite
+
+fn touch_report(touch: Touch) {
+  as_user(() => {
+    report = incoming("report")
+    details = file_details.metadata(report, follow: false) else panic("it's gone")
+    match touch {
+      :chmod(is_private) => file_details.chmod(report, if is_private { 0o600 } else { 0o644 })
+      :chown(is_anns) => file_details.chown(report, if is_anns { ann } else { 0 }, none)
+      :set_times(is_same) => {
+        modified = if is_same { details.modified } else { FileTime.from_seconds(1) }
+        file_details.set_times(report, modified, details.accessed)
+      }
+      :link => if details.links == 1 { file_details.make_hard_link(report, incoming("link.tmp")) }
+      :unlink => io.remove(incoming("link.tmp"))
+      :rewrite => {
+        file = io.open_to_write(report)
+        file.write_at(0, "half")
+        file.sync()
+      }
+    }
+  })
+}
+
+data Outage { earlier: Touch, ending: Ending, meanwhile: [Touch; 2] }
+type Remedy = away_and_back | new_name | new_file
+
+test "a file that was written in place waits for a rename, whatever else is done to it" (
+  outages: [Outage; 3],
+  remedy: Remedy,
+) {
+  set_time_limit(120s)
+  with_machine(() => {
+    var spooler = start_with_half_report()
+
+    // Stet won't let the test write to a linked or foreign file in a folder that's open to all.
+    as_user(() => {
+      file_details.chmod("spool/incoming", 0o755)
+      io.sync("spool/incoming")
+    })
+
+    for outage in outages {
+      touch_report(outage.earlier)
+      end(spooler, outage.ending)
+      for touch in outage.meanwhile { touch_report(touch) }
+      spooler = start_and_check_report_is_ignored()
+    }
+
+    touch_report(:unlink)
+    match remedy {
+      :away_and_back => rename_away_and_back("report")
+      :new_name => as_user(() => io.rename(incoming("report"), incoming("report2")))
+      :new_file => submit("report", "whole")
+    }
+
+    wait(1s)
+    name = if remedy is :new_name { "report2" } else { "report" }
+    check_only_job_is(name, if remedy is :new_file { "whole" } else { "half" })
+  })
+}
+
 test "a file that's written in place just before SIGTERM is still ignored after a restart" {
   with_machine(() => {
     spooler = start_spooler()

@@ -24,10 +24,15 @@ Mark is Json { is_saved = true }
 // Whether `now` is another file, or the same one after a rename. A rename sets the change time, but
 // so does a write or a chmod, so it only counts if nothing else is different.
 fn Mark.is_outdated_by(self, now: Mark) -> Bool {
-  // A file that has been written to, or hasn't been touched, stays marked.
-  claim if now.inode == @inode and now.created == @created {
-    if now.details != @details or now.changed == @changed { not result }
+  // Whatever has been done to it, a file stays marked if it could be the same one.
+  claim if now.inode == @inode
+      and (now.created == @created or now.created is none or @created is none) {
+    not result
   }
+
+  // One that the disk tells apart isn't held up.
+  claim if now.inode != @inode { result }
+  claim if @created is some(first) and now.created is some(second) and first != second { result }
 
   if now.inode != @inode { return true }
   if @created is some(first) and now.created is some(second) and first != second { return true }
