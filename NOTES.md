@@ -4,7 +4,6 @@
 - **Who says how many pages a job has?** The spec doesn't say. The spooler counts plain text itself. It can't count other formats, so their names give the count, and it believes them. Someone who understates a count gets more than their share, though they still can't starve anyone.
 - **What about a file that arrives while the spooler isn't running?** Linux doesn't record whether it was renamed or written in place. It's accepted if it has a final name, once nobody has it open for writing. The same goes for one that arrives while Linux's queue of changes is overflowing.
 - **Will the spooler run as root?** Linux only tells root and a file's owner that it's open. Any other spooler goes by the changes that it has seen: a file waits if it was created in incoming/, written to and not yet closed, or if it was written to after its rename. A file that's renamed while it's open is still taken too early if it was begun in another folder or before the spooler started, or was closed and opened again.
-- **What if a file that was written in place changes while the spooler isn't running?** A rename leaves no trace but the file's change time. So it counts as renamed only if that time is later and its size, modification time, mode, owner and links are the same. A change that alters none of those passes for a rename, so a `chmod -R` or `chown -R` in a start script can get half a document printed. A file that's both edited and renamed back to the same name has to be renamed once more. The alternative is never to release the same file under the same name, and then any that's renamed away and back unseen waits for one more rename.
 - **Do pages count forever?** They don't, or a newcomer could shut out a long-time user until the totals were level. See "Taking turns" in README.md.
 - **May a front end make up users?** It may name anyone, and each new user starts with no pages. So a front end that used a new name for every job could keep someone who has already printed waiting for good. Front ends are trusted not to.
 - **Should a lower weight count against pages that were already sent?** It does, for those of the current round. Someone who printed 90 pages at weight 100 and is put back to 1 waits for 90 pages of each other user's. The alternative is to scale their count with the weight.
@@ -22,10 +21,12 @@
 4. No job is sent twice, even after a crash or a power cut.
 5. Jobs are sent one at a time, and each one's outcome is recorded before the next starts.
 6. A job that the spooler has taken is never lost: it's queued, it's printing, or it has an outcome.
+7. A file that the spooler saw being written in place is never printed unless it has been renamed since.
+8. A complete file that I rename into place while the spooler is watching is taken, whatever had that name before.
 
 ## Other rules
 - A name that begins with a dot is temporary too.
-- A file that's seen being written under its final name is left in incoming/, with a line in the log then and at each start, until it's renamed. That includes one that's linked there or moved in from another disk, and it holds across restarts and power cuts.
+- A file that's linked into incoming/ under a final name, or moved there from another disk, counts as written in place. What the spooler has seen of such a file holds across restarts and power cuts.
 - A file that's renamed while it's still open for writing waits until it's closed. One that's opened for writing at the very moment that it's taken, or cut short while its pages are counted, is rejected, and the history says why.
 - A file that its user holds a lease on, as Samba may, waits in incoming/ until the lease ends. If a job's file is leased for over a second after it's taken, the job is rejected or fails.
 - Folders in incoming/ are ignored. Links, files with a second hard link, other special files, and files that are empty or unreadable are rejected, and the history says why.

@@ -132,8 +132,8 @@ test "a file that was written in place is still ignored after a restart, until i
     second = start_spooler()
     expect not is_accepted("essay")
     stop(second)
-    rename_away_and_back("essay")
     _ = start_spooler()
+    rename_away_and_back("essay")
     expect is_accepted("essay")
   })
 }
@@ -192,8 +192,9 @@ test "a change to a file that was written in place isn't mistaken for a rename a
       stop(later)
     }
 
-    rename_away_and_back("essay")
     _ = start_spooler()
+    rename_away_and_back("essay")
+    wait(1s)
     expect sent() == "essay"
   })
 }
@@ -276,6 +277,23 @@ test "a file that was written in place is accepted under another name, even if t
     as_user(() => io.rename(incoming("report"), incoming("report2")))
     _ = start_spooler()
     check_only_job_is("report2", "half")
+  })
+}
+
+test "a rename that the spooler has seen still counts after a power cut" {
+  with_machine(() => {
+    _ = start_with_half_report()
+    as_user(() => {
+      file = io.open_to_write(incoming("report"))
+      io.rename(incoming("report"), incoming("report.tmp"))
+      io.rename(incoming("report.tmp"), incoming("report"))
+      _ = tasks.sleep(2s)
+      expect file.size() == 4 and sent() == ""
+      power_loss()
+    })
+
+    _ = start_spooler()
+    check_only_job_is("report", "half")
   })
 }
 

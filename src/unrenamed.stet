@@ -1,28 +1,25 @@
 // Remembers the files that were seen being written under their final names, since a listing can't
 // tell them from those that were renamed into place.
 //
-// Each has a mark, which says how it looked when it was last seen.
+// Each has a mark under its name, which says which file it is. It doesn't say how the file looked,
+// since a chmod can leave the same trace as a rename away and back.
 import file_details
 import io
 import json { Json }
-import system { FileTime }
 import ./leases
 import ./spool { Spool }
 
 data Mark {
   inode: Int,
   created: Int?,  // Inode numbers are reused at once. Not every disk gives a time of creation.
-  details: Details,
-  changed: FileTime,
 }
 
-// What a rename leaves alone.
-data Details { size: Int, modified: FileTime, mode: Int, user: Int, group: Int, links: Int }
+Mark is Json {
+  is_saved = true
+  removed = ["details", "changed"]
+}
 
-Mark is Json { is_saved = true }
-
-// Whether `now` is another file, or the same one after a rename. A rename sets the change time, but
-// so does a write or a chmod, so it only counts if nothing else is different.
+// Whether `now` is known to be another file.
 fn Mark.is_outdated_by(self, now: Mark) -> Bool {
   // Whatever has been done to it, a file stays marked if it could be the same one.
   claim if now.inode == @inode
@@ -35,25 +32,14 @@ fn Mark.is_outdated_by(self, now: Mark) -> Bool {
   claim if @created is some(first) and now.created is some(second) and first != second { result }
 
   if now.inode != @inode { return true }
-  if @created is some(first) and now.created is some(second) and first != second { return true }
-  now.changed > @changed and now.details == @details
+  @created is some(first) and now.created is some(second) and first != second
 }
 
 // Returns none for a file that's gone, or a folder.
 fn look_at(folder: Spool, name: Str) -> Mark? {
   found = try file_details.metadata(folder.incoming_file(name), follow: false)
   if found.kind is :folder { return none }
-
-  details = Details {
-    size: found.size,
-    modified: found.modified,
-    mode: found.mode,
-    user: found.user,
-    group: found.group,
-    links: found.links,
-  }
-
-  Mark { inode: found.inode, created: creation_time(folder, name), details, changed: found.changed }
+  Mark { inode: found.inode, created: creation_time(folder, name) }
 }
 
 // Without this time, a new file may be taken for the marked one. That only leaves it waiting, so
@@ -76,7 +62,11 @@ pub fn mark(folder: Spool, name: Str) {
   if saved != text.bytes { io.save(path, text) }
 }
 
-pub fn unmark(folder: Spool, name: Str) { io.remove(folder.mark_file(name), durable: false) }
+// This is synced too, or a power cut could make the file wait for another rename. Most names have
+// no mark, and don't wait for the disk.
+pub fn unmark(folder: Spool, name: Str) {
+  if io.exists(folder.mark_file(name)) { io.remove(folder.mark_file(name)) }
+}
 
 // Brings the marks up to date after a time in which changes weren't seen, and returns the names
 // that are still marked.
@@ -96,8 +86,11 @@ pub fn review(folder: Spool) -> Set<Text> {
 }
 
 fn still_holds(saved: [u8], now: Mark) -> Bool {
-  // An earlier version's mark is just the change time.
-  earlier = json.decode_saved<Mark>(saved) catch _ { return saved == "{now.changed}".bytes }
+  earlier = json.decode_saved<Mark>(saved) catch _ {
+    // An early version's mark is just the change time, which only rules out a file made since.
+    return not (saved.to_int() is some(changed) and now.created is some(made) and made > changed)
+  }
+
   not earlier.is_outdated_by(now)
 }
 
