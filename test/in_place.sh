@@ -52,6 +52,17 @@ chmod_during_overflow() {
   [ "$(cat $report)" = half ] || fail "the file is gone"
 }
 
+# The spooler hears of the chmod when the name is already the new file's, and never of the rename.
+replaced_during_overflow() {
+  suspend
+  same_chmod
+  overflow
+  submit report whole
+  resume
+  await grep -x whole paper
+  check_printed whole
+}
+
 # The new file may well get the old one's inode number, and then only its time of creation differs.
 removed_and_replaced_while_stopped() {
   if [ "$(stat -c %W $report)" = 0 ]; then return; fi
@@ -64,7 +75,7 @@ removed_and_replaced_while_stopped() {
 }
 
 trap 'kill -9 $pid 2> /dev/null || true' EXIT
-for case in chmod_during_overflow removed_and_replaced_while_stopped; do
+for case in chmod_during_overflow replaced_during_overflow removed_and_replaced_while_stopped; do
   mkdir $case && cd $case
   start
   check_printed ""  # So it's watching by now.
