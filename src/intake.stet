@@ -129,6 +129,9 @@ fn Intake.note_change(edit self, change: unix.ChangeKind, name: Str) {
     unrenamed.mark(_, name) returned _ and not @arrivals.by_name.has(name)
   }
 
+  // Only a creation can give a mark to another file.
+  claim before io.save(_, _) { change is :created or last unrenamed.still_holds returned true }
+
   claim before unrenamed.unmark(_, unmarked) {
     (unmarked == name and change is :moved_here | :moved_away | :removed) or change is :events_lost
   }
