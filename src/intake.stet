@@ -130,7 +130,9 @@ fn Intake.note_change(edit self, change: unix.ChangeKind, name: Str) {
   }
 
   // Only a creation can give a mark to another file.
-  claim before io.save(_, _) { change is :created or last unrenamed.still_holds returned true }
+  claim before io.save(_, _) {
+    change is :created or last unrenamed.still_holds returned true
+  }
 
   claim before unrenamed.unmark(_, unmarked) {
     (unmarked == name and change is :moved_here | :moved_away | :removed) or change is :events_lost
@@ -142,8 +144,9 @@ fn Intake.note_change(edit self, change: unix.ChangeKind, name: Str) {
   if name.is_empty() or arrivals.is_temporary(name) { return }
 
   match change {
-    :created | :closed_after_write | :metadata_changed => if not @arrivals.by_name.has(name) {
-      unrenamed.mark(@spool, name)
+    :created => unrenamed.mark(@spool, name)
+    :closed_after_write | :metadata_changed => if not @arrivals.by_name.has(name) {
+      unrenamed.renew(@spool, name)
     }
     :moved_here | :moved_away | :removed => unrenamed.unmark(@spool, name)
     :written | :unreadable | :events_lost | :watch_ended => {}

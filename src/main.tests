@@ -280,6 +280,28 @@ test "a file that was written in place is accepted under another name, even if t
   })
 }
 
+test "an earlier version's mark outlasts a chmod, and doesn't hold up a later file" {
+  with_machine(() => {
+    stop(start_with_half_report())
+    as_user(() => {
+      found = file_details.metadata(incoming("report"), follow: false) else panic("it's gone")
+      details = """
+        \{"size":4,"modified":"{found.modified}","mode":{found.mode},"user":0,"group":0,"links":1}
+        """
+      described = """
+        \{"inode":{found.inode},"created":null,"details":{details},"changed":"{found.changed}"}
+        """
+      io.save("spool/state/unrenamed/report", each(described, "{found.changed}"))
+      file_details.chmod(incoming("report"), found.mode)
+    })
+
+    stop(start_and_check_report_is_ignored())
+    submit("report", "whole")
+    _ = start_spooler()
+    check_only_job_is("report", "whole")
+  })
+}
+
 test "a rename that the spooler has seen still counts after a power cut" {
   with_machine(() => {
     _ = start_with_half_report()

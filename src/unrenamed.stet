@@ -54,12 +54,23 @@ fn creation_time(folder: Spool, name: Str) -> Int? {
 // The mark is synced, since a power cut is just what leaves such a file half written.
 pub fn mark(folder: Spool, name: Str) {
   now = look_at(folder, name) else return
+  log_ignored(name)
+  io.save(folder.mark_file(name), json.encode(now))
+}
+
+// Fills in what the mark lacks, and returns false if its file no longer has the name. By the time
+// that a change is read, another file may have been renamed there, and that mustn't get the mark.
+pub fn renew(folder: Spool, name: Str) -> ignorable Bool {
+  now = look_at(folder, name) else return false
   path = folder.mark_file(name)
   saved = io.read(path) catch io.Error { reason: :missing, .. } { [] }
+  if not still_holds(saved, now) { return false }
   if saved.is_empty() { log_ignored(name) }
 
+  // The time of creation can't always be read, so one that's known is kept.
   text = json.encode(now)
-  if saved != text.bytes { io.save(path, text) }
+  if decode(saved)?.created is none and saved != text.bytes { io.save(path, text) }
+  true
 }
 
 // This is synced too, or a power cut could make the file wait for another rename. Most names have
@@ -73,9 +84,8 @@ pub fn unmark(folder: Spool, name: Str) {
 pub fn review(folder: Spool) -> Set<Text> {
   var marked = Set<Text>()
   for name in io.list_names(folder.unrenamed()) {
-    if look_at(folder, name) is some(now) and still_holds(io.read(folder.mark_file(name)), now) {
+    if renew(folder, name) {
       log_ignored(name)
-      mark(folder, name)
       marked.add(name)
     } else {
       unmark(folder, name)
@@ -85,8 +95,12 @@ pub fn review(folder: Spool) -> Set<Text> {
   marked
 }
 
+fn decode(saved: [u8]) -> Mark? {
+  json.decode_saved<Mark>(saved) catch _ { none }
+}
+
 fn still_holds(saved: [u8], now: Mark) -> Bool {
-  earlier = json.decode_saved<Mark>(saved) catch _ {
+  earlier = decode(saved) else {
     // An early version's mark is just the change time, which only rules out a file made since.
     return not (saved.to_int() is some(changed) and now.created is some(made) and made > changed)
   }

@@ -1,3 +1,7 @@
+import system { FakeDisk }
+
+with Fs, Disk, FileInfo, FileControl = FakeDisk.new()
+
 fn essay() -> Mark { Mark { inode: 1, created: 10 } }
 
 fn holds_for(now: Mark) -> Bool { still_holds(json.encode(essay()), now) }
@@ -24,3 +28,13 @@ test "a mark that's just a change time holds unless the file was created later" 
 }
 
 test "a mark that can't be read holds" { expect still_holds(each("", `{"inode":`), essay()) }
+
+test "a mark keeps its time of creation when that can't be read" {
+  folder = Spool.at("spool")
+  Fs.files["spool/incoming/essay"] = []
+  now = look_at(folder, "essay") else panic("it's gone")
+  saved = json.encode(Mark { ..now, created: 10 })
+  Fs.files["spool/state/unrenamed/essay"] = copy saved.bytes
+  expect now.created is none and renew(folder, "essay")
+  expect io.read_text(folder.mark_file("essay")) == saved
+}
