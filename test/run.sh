@@ -76,6 +76,7 @@ mkfifo spool/incoming/pipe.tmp
 mv spool/incoming/pipe.tmp spool/incoming/pipe
 submit ann@last
 await shows history 'ann@last *printed'
+await shows history '000 *printed'  # It's another user's, so ann's turn may come first.
 shows history 'pipe *rejected' || fail "the pipe wasn't rejected"
 [ "$(spooler history | grep -c 'name *printed\|000 *printed')" = 2 ] || fail "an odd name was lost"
 
