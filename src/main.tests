@@ -319,6 +319,40 @@ test "a rename that the spooler has seen still counts after a power cut" {
   })
 }
 
+test "a half-written file isn't printed if a power cut undoes its removal" {
+  with_machine(() => {
+    spooler = start_with_half_report()
+    is_seen = each(true, false)
+    if not is_seen { stop(spooler) }
+    as_user(() => io.remove(incoming("report"), durable: false))
+    if not is_seen { _ = start_spooler() }
+    wait(1s)
+    power_loss()
+    _ = start_spooler()
+    expect sent() == ""
+  })
+}
+
+test "a file that's ignored after a kill is still ignored after a power cut" {
+  with_machine(() => {
+    first = start_spooler()
+    write_in_place("report.tmp")
+    as_user(() => io.sync(incoming("report.tmp")))
+    set_disk_fault(:slow(100ms))
+    as_user(() => file_details.make_hard_link(incoming("report.tmp"), incoming("report")))
+    wait(25ms + each(0..8) * 50ms)
+    first.signal(:kill)
+    set_disk_fault(:ok)
+    as_user(() => io.remove(incoming("report.tmp")))
+
+    // If the kill came before the mark, the file has arrived unseen.
+    is_ignored = start_spooler().stderr().contains("ignoring report")
+    power_loss()
+    _ = start_spooler()
+    expect sent() == if is_ignored { "" } else { "report" }
+  })
+}
+
 // What can be done to a file without renaming it. Many of these leave it looking as it did.
 type Touch =
   | chmod(is_private: Bool)
