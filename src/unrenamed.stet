@@ -76,12 +76,22 @@ pub fn renew(folder: Spool, name: Str) -> ignorable Bool {
 // This is synced too, or a power cut could make the file wait for another rename. Most names have
 // no mark, and don't wait for the disk.
 pub fn unmark(folder: Spool, name: Str) {
+  // No power cut can bring the file back without its mark.
+  claim before io.remove(_, _) {
+    last io.sync(synced) returned _ and synced.display() == folder.incoming().display()
+  }
+
   if io.exists(folder.mark_file(name)) { io.remove(folder.mark_file(name)) }
 }
 
 // Brings the marks up to date after a time in which changes weren't seen, and returns the names
 // that are still marked.
 pub fn review(folder: Spool) -> Set<Text> {
+  // No mark is relied on until it's on the disk.
+  claim before renew(_, _) {
+    any io.sync(synced) returned _ { synced.display() == folder.unrenamed().display() }
+  }
+
   var marked = Set<Text>()
   for name in io.list_names(folder.unrenamed()) {
     if renew(folder, name) {
