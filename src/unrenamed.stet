@@ -81,7 +81,9 @@ pub fn unmark(folder: Spool, name: Str) {
     last io.sync(synced) returned _ and synced.display() == folder.incoming().display()
   }
 
-  if io.exists(folder.mark_file(name)) { io.remove(folder.mark_file(name)) }
+  if not io.exists(folder.mark_file(name)) { return }
+  io.sync(folder.incoming())
+  io.remove(folder.mark_file(name))
 }
 
 // Brings the marks up to date after a time in which changes weren't seen, and returns the names
@@ -92,6 +94,7 @@ pub fn review(folder: Spool) -> Set<Text> {
     any io.sync(synced) returned _ { synced.display() == folder.unrenamed().display() }
   }
 
+  io.sync(folder.unrenamed())  // A run that was killed may not have synced its last change.
   var marked = Set<Text>()
   for name in io.list_names(folder.unrenamed()) {
     if renew(folder, name) {
