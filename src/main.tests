@@ -473,6 +473,19 @@ test "a file that's renamed over one that was written in place is accepted after
   })
 }
 
+test "a file that's swapped with one that was written in place is taken" {
+  with_machine(() => {
+    _ = start_with_half_report()
+    as_user(() => {
+      io.save(incoming("report.tmp"), "whole")
+      expect io.swap(incoming("report.tmp"), incoming("report"))
+    })
+
+    wait(1s)
+    check_only_job_is("report", "whole")
+  })
+}
+
 test "a file that was written in place and then renamed while open is accepted after a restart" {
   with_machine(() => {
     first = start_spooler()
