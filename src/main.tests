@@ -486,6 +486,51 @@ test "a file that's swapped with one that was written in place is taken" {
   })
 }
 
+type Occupant = written_in_place | open_in_place | renamed_too_early | link
+type Placing = rename | remove_and_rename | swap_in | swap_out
+
+test "a whole file that's renamed into place is taken, whatever had its name" {
+  with_machine(() => {
+    _ = start_spooler()
+    occupant = each(Occupant.all)
+    placing = each(Placing.all)
+    is_spooler_busy = each(false, true)
+    as_user(() => {
+      report = incoming("report")
+      draft = incoming("report.tmp")
+      is_in_place = occupant is :written_in_place | :open_in_place
+      var old_file: io.File? =
+        io.open_to_write(incoming(if is_in_place { "report" } else { "old.tmp" }))
+      match occupant {
+        :written_in_place => old_file = none
+        :open_in_place => {}
+        :renamed_too_early => io.rename(incoming("old.tmp"), report)
+        :link => file_details.make_symlink("old.tmp", report)
+      }
+
+      io.save(draft, "whole")
+      _ = tasks.sleep(1s)
+      if is_spooler_busy {
+        set_disk_fault(:slow(100ms))
+        keep_spooler_marking(1)
+      }
+
+      if placing is :remove_and_rename { io.remove(report, durable: false) }
+      match placing {
+        :rename | :remove_and_rename => io.rename(draft, report, durable: false)
+        :swap_in => expect io.swap(draft, report, durable: false)
+        :swap_out => expect io.swap(report, draft, durable: false)
+      }
+
+      if is_spooler_busy { file_details.chmod(report, 0o644) }
+      _ = tasks.sleep(10s)
+      expect (old_file is none) == (occupant is :written_in_place)
+    })
+
+    check_only_job_is("report", "whole")
+  })
+}
+
 test "a file that was written in place and then renamed while open is accepted after a restart" {
   with_machine(() => {
     first = start_spooler()
