@@ -32,6 +32,9 @@ const max_reads = 200
 // due.
 const stale_after = 2ms
 
+// How long to listen for the changes that would show that a swap was something else.
+const swap_quiet = 100ms
+
 type Intake {
   spool: Spool,
   journal: Journal,
@@ -40,6 +43,7 @@ type Intake {
   watch: file_watch.TreeWatch,
   arrivals: Arrivals = Arrivals.new(),
   drafts: Drafts = Drafts.new(),
+  may_have_swap: Bool = false,
 }
 
 // Runs until the task is canceled, and wakes `new_job` whenever it has recorded one.
@@ -63,7 +67,12 @@ fn Intake.serve(edit self) {
   @record_taken_files()
   @list_incoming()
   while not tasks.is_canceled() {
-    if @take_arrivals() { continue }
+    if replace(edit @may_have_swap, false) {
+      @list_incoming()
+      @note_changes(swap_quiet)
+    }
+
+    if @take_arrivals() or @may_have_swap { continue }
     @note_changes(if @arrivals.by_name.is_empty() { forever } else { recheck_interval })
   }
 }
@@ -138,6 +147,11 @@ fn Intake.note_change(edit self, change: unix.ChangeKind, name: Str) {
     (unmarked == name and change is :moved_here | :moved_away | :removed) or change is :events_lost
   }
 
+  // A swap is reported just like a rename there and back, but it leaves a file under the name.
+  if change is :moved_away and @arrivals.by_name.has(name) and @change_time(name) is not none {
+    @may_have_swap = true
+  }
+
   @arrivals.note(change, name)
   if change is :events_lost { @list_incoming() }
   if change is :watch_ended { fail io.error(@spool.incoming(), :missing) }
@@ -145,8 +159,9 @@ fn Intake.note_change(edit self, change: unix.ChangeKind, name: Str) {
 
   match change {
     :created => unrenamed.mark(@spool, name)
-    :closed_after_write | :metadata_changed => if not @arrivals.by_name.has(name) {
-      unrenamed.renew(@spool, name)
+    :closed_after_write | :metadata_changed => {
+      // A file that was swapped in hasn't arrived yet, and mustn't be marked meanwhile.
+      if not @arrivals.by_name.has(name) and not @may_have_swap { unrenamed.renew(@spool, name) }
     }
     :moved_here | :moved_away | :removed => unrenamed.unmark(@spool, name)
     :written | :unreadable | :events_lost | :watch_ended => {}

@@ -486,6 +486,12 @@ test "a file that's swapped with one that was written in place is taken" {
   })
 }
 
+// Unlike `io.swap`, this allows a file that's open for writing.
+fn swap_names(from: Str, to: Str) {
+  folder = io.Folder.open_to_edit("spool/incoming")
+  expect FileControl.swap_in(folder.handle, from, folder.handle, to) is :done
+}
+
 type Occupant = written_in_place | open_in_place | renamed_too_early | link
 type Placing = rename | remove_and_rename | swap_in | swap_out
 
@@ -518,8 +524,8 @@ test "a whole file that's renamed into place is taken, whatever had its name" {
       if placing is :remove_and_rename { io.remove(report, durable: false) }
       match placing {
         :rename | :remove_and_rename => io.rename(draft, report, durable: false)
-        :swap_in => expect io.swap(draft, report, durable: false)
-        :swap_out => expect io.swap(report, draft, durable: false)
+        :swap_in => swap_names("report.tmp", "report")
+        :swap_out => swap_names("report", "report.tmp")
       }
 
       if is_spooler_busy { file_details.chmod(report, 0o644) }
