@@ -147,12 +147,14 @@ fn Intake.note_change(edit self, change: unix.ChangeKind, name: Str) {
     (unmarked == name and change is :moved_here | :moved_away | :removed) or change is :events_lost
   }
 
+  had_arrived = @arrivals.by_name.has(name)
+  @arrivals.note(change, name)
+
   // A swap is reported just like a rename there and back, but it leaves a file under the name.
-  if change is :moved_away and @arrivals.by_name.has(name) and @change_time(name) is not none {
+  if change is :moved_away and had_arrived and @change_time(name) is not none {
     @may_have_swap = true
   }
 
-  @arrivals.note(change, name)
   if change is :events_lost { @list_incoming() }
   if change is :watch_ended { fail io.error(@spool.incoming(), :missing) }
   if name.is_empty() or arrivals.is_temporary(name) { return }

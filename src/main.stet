@@ -41,6 +41,9 @@ claim never uses Arrivals.note except [intake.Intake.note_change]
 claim never uses intake.Intake.note_change except [intake.Intake.note_changes]
 claim never uses Arrivals.start_over except [intake.Intake.list_incoming]
 
+// A mark only ends where the claims on these functions say.
+claim never uses unrenamed.unmark except [intake.Intake.note_change, unrenamed.review]
+
 // No user can hold the spooler up for long by making an open of their file wait.
 claim before io.Folder.open(_, _) inside leases.open_within { true }
 claim before io.is_open_for_writing(_) inside leases.open_within { true }

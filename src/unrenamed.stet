@@ -61,6 +61,12 @@ pub fn mark(folder: Spool, name: Str) {
 // Fills in what the mark lacks, and returns false if its file no longer has the name. By the time
 // that a change is read, another file may have been renamed there, and that mustn't get the mark.
 pub fn renew(folder: Spool, name: Str) -> ignorable Bool {
+  claim if succeeds and not result {
+    last look_at(_, name) returned found
+      and (found is none
+        or (found is some(file) and last io.read returned held and not still_holds(held, file)))
+  }
+
   now = look_at(folder, name) else return false
   path = folder.mark_file(name)
   saved = io.read(path) catch io.Error { reason: :missing, .. } { [] }
@@ -94,6 +100,8 @@ pub fn review(folder: Spool) -> Set<Text> {
     any io.sync(synced) returned _ { synced.display() == folder.unrenamed().display() }
   }
 
+  claim before unmark(_, name) { last renew(_, name) returned false }
+
   io.sync(folder.unrenamed())  // A run that was killed may not have synced its last change.
   var marked = Set<Text>()
   for name in io.list_names(folder.unrenamed()) {
@@ -113,6 +121,8 @@ fn decode(saved: [u8]) -> Mark? {
 }
 
 fn still_holds(saved: [u8], now: Mark) -> Bool {
+  claim if decode(saved) is some(held) { result == not held.is_outdated_by(now) }
+
   earlier = decode(saved) else {
     // An early version's mark is just the change time, which only rules out a file made since.
     return not (saved.to_int() is some(changed) and now.created is some(made) and made > changed)
