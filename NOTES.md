@@ -1,24 +1,13 @@
 # Notes
 
 ## Open questions
-- **Who says how many pages a job has?** The spec doesn't say. The spooler counts plain text itself. It can't count other formats, so their names give the count, and it believes them. Someone who understates a count gets more than their share, though they still can't starve anyone.
-- **What about a file that arrives while the spooler isn't running?** Linux doesn't record whether it was renamed or written in place. It's accepted if it has a final name, once nobody has it open for writing. The same goes for one that arrives while Linux's queue of changes is overflowing.
-- **Will the spooler run as root?** Linux only tells root and a file's owner that it's open. Any other spooler goes by the changes that it has seen: a file waits if it was created in incoming/, written to and not yet closed, or if it was written to after its rename. A file that's renamed while it's open is still taken too early if it was begun in another folder or before the spooler started, or was closed and opened again.
-- **Do pages count forever?** They don't, or a newcomer could shut out a long-time user until the totals were level. See "Taking turns" in README.md.
-- **May a front end make up users?** It may name anyone, and each new user starts with no pages. So a front end that used a new name for every job could keep someone who has already printed waiting for good. Front ends are trusted not to.
-- **Should a lower weight count against pages that were already sent?** It does, for those of the current round. Someone who printed 90 pages at weight 100 and is put back to 1 waits for 90 pages of each other user's. The alternative is to scale their count with the weight.
 - **Should the queue pause when the printer fails?** It doesn't, so a printer that's switched off can fail every waiting job in seconds. Their files are kept, but have to be submitted again. The alternative is to pause after a few failures in a row.
-- **What if the journal's last line is damaged?** It can't be told from one that a crash cut short, so it's dropped. If it was a job's start, that job is sent again. The alternative is to stop and ask for a person, which would also happen after some power cuts.
-- **How far are users trusted?** Jobs are moved and not copied, and there are no quotas.
-  - A user who keeps their file open, even for reading, can change it after it's counted.
-  - A user who can rename someone else's file, as in a shared folder, can have it printed in that person's name and removed.
-  - Files are taken one at a time, so a user can delay everyone's new jobs: by about 5 s with 1 GB of text, or 10 s with 5,000 files that are left open. One who fills the disk stops the spooler.
 
 ## Rules that must always hold
-1. My file isn't taken while it has a temporary name, or while I'm still writing it.
+1. My file isn't taken while it has a temporary name, or while I'm still writing it, within the limits in README.md.
 2. The printer is shared by weight. Nobody's batch shuts me out, and no turn goes to someone who has nothing queued.
 3. A job that was cancelled is never sent to the printer.
-4. No job is sent twice, even after a crash or a power cut.
+4. No job is sent twice, even after a crash or a power cut, on a disk that keeps what it has synced.
 5. Jobs are sent one at a time, and each one's outcome is recorded before the next starts.
 6. A job that the spooler has taken is never lost: it's queued, it's printing, or it has an outcome.
 7. A file that the spooler saw being written in place is never printed unless it has been renamed since.
@@ -27,13 +16,17 @@
 ## Other rules
 - A name that begins with a dot is temporary too.
 - A file that's linked into incoming/ under a final name, or moved there from another disk, counts as written in place. What the spooler has seen of such a file holds across restarts and power cuts.
-- A file that's renamed while it's still open for writing waits until it's closed. One that's opened for writing at the very moment that it's taken, or cut short while its pages are counted, is rejected, and the history says why.
+- If a file is created in place and replaced before the spooler reads of either, and the rename is lost to an overflow or a kill, the new file is ignored in the old one's place.
+- A file that's renamed while it's still open for writing waits until it's closed. A spooler that isn't root goes by the changes that it has seen: a file waits if it was created in incoming/, written to and not yet closed, or if it was written to after its rename.
+- A file that's opened for writing at the very moment that it's taken, or cut short while its pages are counted, is rejected, and the history says why.
 - A file that its user holds a lease on, as Samba may, waits in incoming/ until the lease ends. If a job's file is leased for over a second after it's taken, the job is rejected or fails.
 - Folders in incoming/ are ignored. Links, files with a second hard link, other special files, and files that are empty or unreadable are rejected, and the history says why.
-- The spooler makes incoming/ with mode 1733, so users can add files but can't list or replace each other's. It has to be on the same disk as state/.
+- The spooler makes incoming/ with mode 1733, so users can add files but can't list or replace each other's.
 - An owner who isn't in /etc/passwd goes by their number.
-- A page of text is 66 lines of 80 columns, or ends at a form feed. A count in the name is used even for text.
+- Files are taken one at a time, so a user can delay everyone's new jobs: by about 5 s with 1 GB of text, or 10 s with 5,000 files that are left open.
+- A page of text is 66 lines of 80 columns, or ends at a form feed.
 - Weights and page counts are from 1 to 1,000,000,000. A user's weight is 1 until it's set, and a change counts from the next turn.
+- A lower weight counts against the pages already sent in the current round. Someone who printed 90 pages at weight 100 and is put back to 1 waits for 90 pages of each other user's.
 - In a tie, the turn goes to the user whom the spooler has known longest.
 - A job that fails still costs its pages. One that's cancelled costs nothing, and its file is removed.
 - A job that's printing can't be cancelled. `cancel` goes on with the other jobs that it was given, and exits with 1.
