@@ -144,7 +144,8 @@ fn Intake.note_change(edit self, change: unix.ChangeKind, name: Str) {
   }
 
   claim before unrenamed.unmark(_, unmarked) {
-    (unmarked == name and change is :moved_here | :moved_away | :removed) or change is :events_lost
+    (unmarked == name and change is :moved_here | :moved_away | :removed)
+      or (change is :events_lost and last unrenamed.renew(_, unmarked) returned false)
   }
 
   had_arrived = @arrivals.by_name.has(name)
