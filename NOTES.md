@@ -1,7 +1,7 @@
 # Notes
 
 ## Open questions
-- **Should the queue pause when the printer fails?** It doesn't, so a printer that's switched off can fail every waiting job in seconds. Their files are kept, but have to be submitted again. The alternative is to pause after a few failures in a row.
+None.
 
 ## Rules that must always hold
 1. My file isn't taken while it has a temporary name, or while I'm still writing it, within the limits in README.md.
@@ -12,6 +12,8 @@
 6. A job that the spooler has taken is never lost: it's queued, it's printing, or it has an outcome.
 7. A file that the spooler saw being written in place is never printed unless it has been renamed since.
 8. A complete file that I rename into place while the spooler is watching is taken, whatever had that name before.
+9. While the printer is paused, no job starts, and no waiting job is lost. No crash lets a job start between a recorded failure and the pause that it sets off.
+10. A job is retried at most once, even by two commands at once. After a crash or a power cut, either it can still be retried or its one new job exists, with the whole document.
 
 ## Other rules
 - A name that begins with a dot is temporary too.
@@ -30,9 +32,13 @@
 - In a tie, the turn goes to the user whom the spooler has known longest.
 - A job that fails still costs its pages. One that's cancelled costs nothing, and its file is removed.
 - A job that's printing can't be cancelled. `cancel` goes on with the other jobs that it was given, and exits with 1.
-- A job that was printing when the spooler died is recorded as interrupted by the next run, and isn't sent again. Until then it's listed as printing.
+- A job that was printing when the spooler died is recorded as interrupted by the next run, and isn't sent again. Until then it's listed as printing, and can't be retried. That goes too for one whose command had just failed, so it doesn't count toward a pause.
 - A job lasts until every process that its command started has ended. If the helper process that tracks them, stet-exec, is killed with SIGKILL, the job fails and what's left of it can overlap the next.
-- If the printer command exits with an error, the next job goes ahead. If it can't be started at all, that job fails and the spooler exits with 1, leaving the rest queued.
+- A job starts when its start is recorded, and is listed as printing from then on. So the command of a job that started just before a pause may be run just after it.
+- Failures are counted with or without `--pause-after`, including those from before there was such an option. The limit is only looked at when another one is counted.
+- Every job whose outcome begins with `failed` can be retried, including those whose failure doesn't count toward a pause.
+- `retry` waits for a file that's being taken, which gets the earlier number. If the spooler died while it was taking one, that file is numbered by the next run.
+- If the printer command exits with an error, the next job goes ahead, unless that sets off a pause. If it can't be started at all, that job fails and the spooler exits with 1, leaving the rest queued.
 - The spooler also exits with 1 if its disk fails or is full, if its journal is damaged, if incoming/ is moved or removed, or if another spooler has the folder. A wrong command line exits with 2.
 - The administrator's commands need a spool folder that `run` has set up.
 - The journal keeps every job's record, and is never trimmed. Times are in UTC.
