@@ -42,3 +42,11 @@ pub fn set_weight(edit log: Journal, user: Str, weight: Weight) {
 
   _ = log.record(_ => :weight_set(user, weight))
 }
+
+pub fn pause(edit log: Journal) {
+  _ = log.record(state => if state.pause is none { :paused(Clock.now()) } else { none })
+}
+
+pub fn resume(edit log: Journal) {
+  _ = log.record(state => if state.pause is none { none } else { :resumed })
+}

@@ -6,7 +6,11 @@ import ./jobs { Job, Outcome }
 import ./journal { Journal }
 import ./printer { Printer }
 import ./queues { Queues }
+import ./reports
 import ./spool { Spool }
+
+// How often an idle spooler looks for what an administrator has added to the journal.
+const poll_interval = 500ms
 
 // Runs until the task is canceled, and then finishes the job that's printing.
 pub fn run(folder: Spool, take log: Journal, device: Printer, new_job: tasks.Notify) {
@@ -23,6 +27,8 @@ pub fn run(folder: Spool, take log: Journal, device: Printer, new_job: tasks.Not
     }
   }
 
+  log_pause(log.queues)
+
   // An earlier run died during this job. Some of it may be on paper, so it isn't sent again.
   if copy log.queues.printing is some(job) {
     tasks.uncanceled(forever, () => record_outcome(edit log, job, :unknown))
@@ -37,12 +43,22 @@ pub fn run(folder: Spool, take log: Journal, device: Printer, new_job: tasks.Not
 
     new_job.watch(watch => {
       has_printed = tasks.uncanceled(forever, () => print_next(folder, edit log, device))
-      if not has_printed { _ = watch.wait() }
+      if has_printed { return }
+      while watch.wait(poll_interval) is :timed_out and not has_news(log) {}
     })
   }
 }
 
-// Returns false if nothing was queued.
+// A look that fails, as it does when the spooler is told to stop, is left to the next real read.
+fn has_news(log: Journal) -> Bool {
+  log.is_behind() catch _ { true }
+}
+
+fn log_pause(queues: Queues) {
+  if queues.pause is some(pause) { Log.line(system.unquoted_line(reports.pause_line(pause))) }
+}
+
+// Returns false if nothing was queued, or the printer is paused.
 fn print_next(folder: Spool, edit log: Journal, device: Printer) -> Bool {
   // A job is only sent once its start is on the disk, and then its outcome is recorded.
   claim Printer.send.calls.size <= 1
@@ -88,7 +104,7 @@ fn record_start(edit log: Journal) -> Job? {
   claim if succeeds and result is some(job) { Journal.record returned some(:started(job.id)) }
   claim if succeeds { last Queues.next_job returned next and result == next }
 
-  // The choice is made after reading the cancels and weights that others have recorded.
+  // The choice is made after reading the cancels, weights and pauses that others have recorded.
   claim before Queues.next_job(_) { Journal.catch_up returned _ }
 
   _ = try log.record(queues => queues.next_job().map(job => :started(job.id)))

@@ -37,5 +37,7 @@ pub type Event =
   | finished(id: Int, outcome: Outcome)
   | cancelled(id: Int)
   | weight_set(user: Text, weight: Weight)
+  | paused(since: Moment)  // by an administrator
+  | resumed
 
 pub Event is Json

@@ -42,6 +42,9 @@ pub fn Journal.open(path: Path) -> Journal {
   Journal.read(path, (_, _) => {})
 }
 
+// Whether another writer may have added to it. This takes no lock, so it's cheap to ask often.
+pub fn Journal.is_behind(self) -> Bool { io.stat(@path)?.size != @end }
+
 // Saves the event that `decide` chooses, if any, and returns it once it's on the disk.
 pub fn Journal.record<E>(edit self, decide: fn(Queues) -> Event? fails E) -> Event? {
   claim if succeeds and result is not none { io.Appender.add returned _ }

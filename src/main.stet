@@ -60,6 +60,8 @@ type Action =
   | history                                 // list each job's outcome
   | cancel(jobs: JobIds)                    // cancel jobs that are waiting
   | weight(user: UserName, weight: Weight)  // set a user's weight, which starts at 1
+  | pause                                   // start no more jobs until resume
+  | resume                                  // end a pause
 
 type JobIds = List<Int> where it.size > 0
 type UserName = Text where not it.is_empty(), "can't be empty"
@@ -134,6 +136,14 @@ fn perform(folder: Spool, action: Action) -> u8 {
     :weight(user, weight) => {
       var log = Journal.open(folder.journal())
       admin.set_weight(edit log, user, weight)
+    }
+    :pause => {
+      var log = Journal.open(folder.journal())
+      admin.pause(edit log)
+    }
+    :resume => {
+      var log = Journal.open(folder.journal())
+      admin.resume(edit log)
     }
   }
 

@@ -1055,7 +1055,8 @@ test "a wrong command line exits with 2, and a wrong folder with 1" {
       expect admin(command).exit_code == 2
     }
 
-    for command in ["queues", "history", "cancel 1", "weight bo 2"] {
+    expect admin("pause 3").exit_code == 2
+    for command in ["queues", "history", "cancel 1", "weight bo 2", "pause", "resume"] {
       expect admin(command).exit_code == 1
     }
   })
@@ -1210,5 +1211,103 @@ test "SIGTERM while a file is being taken is a clean stop, and doesn't lose it" 
     stop(spooler)
     check_every_job_is_accounted_for(["ann@1"])
     expect sent() == "ann@1"
+  })
+}
+
+fn succeed(command: Str) { expect admin(command) == CommandResult {} }
+
+// The line that `queues` begins with while the printer is paused.
+fn pause_line() -> Text? {
+  (first, some(rest)) = admin("queues").stdout.cut('\n') else panic("it has several lines")
+  if first.starts_with("USER") { return none }
+  expect first.starts_with("paused since ") and rest.starts_with("\nUSER")
+  first
+}
+
+test "a pause lets the job that's printing end, and holds the rest across restarts" {
+  with_machine(() => {
+    first = start_spooler()
+    for name in ["ann@1", "ann@2", "ann@3"] { submit(name) }
+    line = "paused since 2027-03-01T09:00:04Z by an administrator"
+    for _ in 0..2 {
+      succeed("pause")
+      wait(print_time)
+      expect pause_line() == line
+    }
+
+    expect sent() == "ann@1" and admin("history").stdout.contains("ann@1  printed")
+    succeed("cancel 2")
+    first.signal(:term)
+    expect first.wait_for_exit(100ms) == 0
+
+    second = start_spooler()
+    wait(print_time)
+    stop(second)
+    expect sent() == "ann@1" and second.stderr() == "{line}\n"
+
+    for _ in 0..2 { succeed("resume") }
+    third = start_spooler()
+    wait(print_time * 2)
+    expect sent() == "ann@1 ann@3" and pause_line() is none
+    expect third.stderr() == "job 3 of ann: printed\n"
+  })
+}
+
+test "files are taken during a pause, and the first is sent within two seconds of its end" {
+  with_machine(() => {
+    spooler = start_spooler()
+    succeed("pause")
+    submit("ann@1")
+    expect is_accepted("ann@1")
+    end(spooler, each(Ending.all))
+    _ = start_spooler()
+    submit("ann@2")
+    expect is_accepted("ann@2")
+    wait(each(0..4) * 300ms)
+    expect sent() == ""
+    succeed("resume")
+    wait(2s)
+    expect sent() == "ann@1"
+  })
+}
+
+test "when a pause races with a job's start, the job is either printing already or held" {
+  with_machine(() => {
+    leave_jobs_waiting()
+    _ = start_command("-s spool run --printer lp")
+    wait(each(0..40) * 1ms)
+    succeed("pause")
+    was_printing = admin("queues").stdout.contains("printing")
+    wait(print_time * 3)
+    expect sent() == if was_printing { "ann@1 bo@3" } else { "ann@1" }
+  })
+}
+
+test "whatever fails, a pause that has succeeded holds every job until it's ended" {
+  set_time_limit(300s)
+  with_machine(() => {
+    leave_jobs_waiting()
+    is_paused = simulate(() => {
+      if admin("pause").exit_code != 0 { return false }
+      spooler = start_spooler()
+      spooler.signal(:term)
+      _ = spooler.wait_for_exit(1h)
+      true
+    })
+
+    power_loss()
+    stop(start_spooler())
+    if is_paused { expect sent() == "ann@1" }
+    succeed("resume")
+    check_every_job_is_accounted_for(["ann@1", "ann@2", "bo@3"])
+    expect sent() == "ann@1 bo@3 ann@2"
+  })
+}
+
+test "whatever fails, a resume is made in full or not at all" {
+  with_machine(() => {
+    leave_jobs_waiting()
+    succeed("pause")
+    check_all_or_nothing("-s spool resume", reads: ["-s spool queues"])
   })
 }

@@ -10,6 +10,7 @@ pub type Queues {
   pub readonly waiting: Map<Int, Job> = Map(),
   pub readonly printing: Job? = none,
   pub readonly shares: List<Share> = [],  // in the order that the users first appeared
+  pub readonly pause: Pause? = none,
 }
   claim every id, job in @waiting { job.id == id and id < @next_id }
   claim if @printing is some(job) { job.id < @next_id and not @waiting.has(job.id) }
@@ -24,6 +25,8 @@ pub type Queues {
   }
 
   claim every share in @shares { is_oldest_first(share.queue.items()) }
+
+pub data Pause { since: Moment }
 
 spec fn has_one_share_each(shares: [Share]) -> Bool {
   every a in 0..shares.size {
@@ -61,8 +64,8 @@ pub fn Queues.next_job(self) -> Job? {
   claim never panics
   claim if result is some(job) { @allows(:started(job.id)) and @waiting.get(job.id) == job }
 
-  // The printer is never left idle while a job waits.
-  claim (result is none) == (@printing is not none or @waiting.is_empty())
+  // Unless it's paused, the printer is never left idle while a job waits.
+  claim (result is none) == (@printing is not none or @pause is not none or @waiting.is_empty())
 
   claim if result is some(job) {
     fair_share.next_user(@shares) is some(chosen) and @shares[chosen].user == job.user
@@ -79,7 +82,7 @@ pub fn Queues.next_job(self) -> Job? {
     every id, other in @waiting { other.user != job.user or job.id <= id }
   }
 
-  if @printing is not none { return none }
+  if @printing is not none or @pause is not none { return none }
   chosen = try fair_share.next_user(@shares)
   copy @waiting[@shares[chosen].queue[0]]
 }
@@ -88,10 +91,12 @@ pub fn Queues.allows(self, event: Event) -> Bool {
   match event {
     :queued(job) => job.id == @next_id
     :rejected(rejection) => rejection.id == @next_id
-    :started(id) => @printing is none and @waiting.has(id)
+    :started(id) => @printing is none and @pause is none and @waiting.has(id)
     :finished(id, _) => @is_printing(id)
     :cancelled(id) => @waiting.has(id)
     :weight_set(_, _) => true
+    :paused(_) => @pause is none
+    :resumed => @pause is not none
   }
 }
 
@@ -182,6 +187,8 @@ pub fn Queues.apply(edit self, event: Event) {
       position = find_or_add(edit @shares, user)
       @shares[position].weight = weight
     }
+    :paused(since) => @pause = Pause { since }
+    :resumed => @pause = none
   }
 }
 

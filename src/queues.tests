@@ -64,6 +64,18 @@ test "while a job is printing, it can't be cancelled and no other can start" {
   }
 }
 
+test "a pause holds the jobs, and the turns then go on where they left off" {
+  var queues = Queues.new()
+  queues.submit("a", count: 2)
+  queues.submit("b", count: 2)
+  expect queues.print(1) == "a1"
+  queues.apply(:paused(Clock.now()))
+  expect queues.print() == ""
+  expect queues.apply(:started(3)) fails Impossible {}
+  queues.apply(:resumed)
+  expect queues.print() == "b3 a2 b4"
+}
+
 type User = ann | bo | cy
 type Small = Int where 1 <= it <= 9
 type Step = submit(User, Small) | cancel(Small) | weigh(User, Small) | print
@@ -90,7 +102,12 @@ test "in the end every job is either cancelled or printed once" (steps: List<Ste
 }
 
 // The rule in README.md, on a plain list of jobs and with a round ended one at a time.
-type Model { jobs: List<Job> = [], users: List<ModelUser> = [], is_printing: Bool = false }
+type Model {
+  jobs: List<Job> = [],
+  users: List<ModelUser> = [],
+  is_printing: Bool = false,
+  is_paused: Bool = false,
+}
 
 type ModelUser { name: Text, weight: Int = 1, pages: Int = 0 }
 
@@ -109,7 +126,7 @@ fn Model.submit(edit self, job: Job) {
 }
 
 fn Model.start(edit self) -> Job? {
-  if @is_printing { return none }
+  if @is_printing or @is_paused { return none }
   waiting = @users.filter(user => @jobs.any(job => job.user == user.name))
   chosen = try waiting.min_by(user => F64(user.pages) / F64(user.weight))
   at = @position(chosen.name)
@@ -130,6 +147,8 @@ type Change =
   | weigh(User, Small)
   | turns(Small)
   | finish
+  | pause
+  | resume
 
 // Makes each change to real queues, and reports each event along with the queues before it.
 fn run_changes(changes: [Change], report: fn(Queues, Event)) {
@@ -139,7 +158,7 @@ fn run_changes(changes: [Change], report: fn(Queues, Event)) {
       :batch(_, _, count) => count
       :leave(_) => queues.waiting.size
       :turns(count) => 2 * count - 1  // This may leave a job printing.
-      :cancel(_) | :weigh(_, _) | :finish => 1
+      :cancel(_) | :weigh(_, _) | :finish | :pause | :resume => 1
     }
 
     for _ in 0..repeats {
@@ -159,6 +178,8 @@ fn Queues.event_for(self, change: Change) -> Event? {
     :weigh(user, weight) => :weight_set(user.name, weight)
     :turns(_) if @printing is none => :started((try @next_job()).id)
     :turns(_) | :finish => :finished(try @printing?.id, :printed)
+    :pause => if @pause is none { :paused(Clock.now()) } else { none }
+    :resume => if @pause is none { none } else { :resumed }
   }
 }
 
@@ -167,7 +188,8 @@ test "the order matches a plain model, as users come and go and weights change" 
 ) {
   var model = Model {}
   run_changes(changes, (queues, event) => {
-    expect (queues.next_job() is none) == (model.is_printing or model.jobs.is_empty())
+    expect (queues.next_job() is none)
+      == (model.is_printing or model.is_paused or model.jobs.is_empty())
     match event {
       :queued(job) => model.submit(job)
       :started(id) => expect model.start()?.id == id
@@ -177,6 +199,8 @@ test "the order matches a plain model, as users come and go and weights change" 
         at = model.position(user)
         model.users[at].weight = weight
       }
+      :paused(_) => model.is_paused = true
+      :resumed => model.is_paused = false
       :rejected(_) => {}
     }
   })

@@ -3,7 +3,7 @@ import time
 import unicode
 import ./jobs { Job }
 import ./journal { Record }
-import ./queues { Queues }
+import ./queues { Pause, Queues }
 
 // Lists each user's weight and totals, and then the jobs, with each user's in order.
 pub fn queue_tables(state: Queues) -> Text {
@@ -20,10 +20,18 @@ pub fn queue_tables(state: Queues) -> Text {
     users.push([share.user, "{share.weight}", "{share.queue.size}", "{pages}"])
   }
 
-  unicode.format_table(users, [:left, :right, :right, :right])
+  heading = if state.pause is some(pause) { "{pause_line(pause)}\n\n" } else { "" }
+  heading
+    + unicode.format_table(users, [:left, :right, :right, :right])
     + "\n"
     + unicode.format_table(job_rows, [:right, :left, :right])
 }
+
+pub fn pause_line(pause: Pause) -> Text {
+  "paused since {to_the_second(pause.since)} by an administrator"
+}
+
+fn to_the_second(moment: Moment) -> Text { time.Timestamp.of(moment).format_fixed(0) }
 
 fn job_row(job: Job, status: Str) -> List<Text> {
   ["{job.id}", job.user, "{job.pages}", status, job.name]
@@ -38,7 +46,7 @@ pub fn History.new() -> History {
 
 // `before` is the state that the record was applied to.
 pub fn History.add(edit self, before: Queues, record: Record) {
-  ended = time.Timestamp.of(record.time).format_fixed(0)
+  ended = to_the_second(record.time)
   match record.event {
     :finished(_, outcome) => {
       job = before.printing else panic("only a job that's printing can finish")
@@ -47,7 +55,7 @@ pub fn History.add(edit self, before: Queues, record: Record) {
     :cancelled(id) => @add_job(before.waiting[id], ended, "cancelled")
     :rejected(file) =>
       @rows.push(["{file.id}", file.user, "-", ended, file.name, "rejected: {file.reason}"])
-    :queued(_) | :started(_) | :weight_set(_, _) => {}
+    :queued(_) | :started(_) | :weight_set(_, _) | :paused(_) | :resumed => {}
   }
 }
 
