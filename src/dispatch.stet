@@ -5,7 +5,7 @@ import tasks
 import ./jobs { Job, Outcome }
 import ./journal { Journal }
 import ./printer { Printer }
-import ./queues { Queues }
+import ./queues { FailureLimit, Queues }
 import ./reports
 import ./spool { Spool }
 
@@ -13,7 +13,13 @@ import ./spool { Spool }
 const poll_interval = 500ms
 
 // Runs until the task is canceled, and then finishes the job that's printing.
-pub fn run(folder: Spool, take log: Journal, device: Printer, new_job: tasks.Notify) {
+pub fn run(
+  folder: Spool,
+  take log: Journal,
+  device: Printer,
+  pause_after: FailureLimit?,
+  new_job: tasks.Notify,
+) {
   // No job is sent twice, or if it had been started or cancelled before this run.
   claim before Printer.send(_, _, job) {
     not (old log.queues).has_left(job.id)
@@ -31,7 +37,7 @@ pub fn run(folder: Spool, take log: Journal, device: Printer, new_job: tasks.Not
 
   // An earlier run died during this job. Some of it may be on paper, so it isn't sent again.
   if copy log.queues.printing is some(job) {
-    tasks.uncanceled(forever, () => record_outcome(edit log, job, :unknown))
+    tasks.uncanceled(forever, () => record_outcome(edit log, job, :unknown, pause_after))
   }
 
   while not tasks.is_canceled() {
@@ -42,7 +48,8 @@ pub fn run(folder: Spool, take log: Journal, device: Printer, new_job: tasks.Not
     invariant every Printer.send(_, _, sent) returned _ { log.queues.has_left(sent.id) }
 
     new_job.watch(watch => {
-      has_printed = tasks.uncanceled(forever, () => print_next(folder, edit log, device))
+      has_printed =
+        tasks.uncanceled(forever, () => print_next(folder, edit log, device, pause_after))
       if has_printed { return }
       while watch.wait(poll_interval) is :timed_out and not has_news(log) {}
     })
@@ -59,7 +66,12 @@ fn log_pause(queues: Queues) {
 }
 
 // Returns false if nothing was queued, or the printer is paused.
-fn print_next(folder: Spool, edit log: Journal, device: Printer) -> Bool {
+fn print_next(
+  folder: Spool,
+  edit log: Journal,
+  device: Printer,
+  pause_after: FailureLimit?,
+) -> Bool {
   // A job is only sent once its start is on the disk, and then its outcome is recorded.
   claim Printer.send.calls.size <= 1
   claim before Printer.send(_, _, sent) { last record_start returned some(job) and job == sent }
@@ -89,7 +101,7 @@ fn print_next(folder: Spool, edit log: Journal, device: Printer) -> Bool {
 
   job = record_start(edit log) else return false
   outcome = device.send(folder, job)
-  record_outcome(edit log, job, outcome)
+  record_outcome(edit log, job, outcome, pause_after)
   if outcome is :printed { folder.discard(job.id) }
 
   // The next job would fail in the same way, so it stays queued for a later run.
@@ -111,9 +123,15 @@ fn record_start(edit log: Journal) -> Job? {
   copy log.queues.printing
 }
 
-fn record_outcome(edit log: Journal, job: Job, outcome: Outcome) {
-  claim if succeeds { Journal.record returned some(:finished(job.id, outcome)) }
+fn record_outcome(edit log: Journal, job: Job, outcome: Outcome, pause_after: FailureLimit?) {
+  claim if succeeds {
+    last Journal.record returned some(recorded)
+      and recorded is :finished(id, ended) | :failed_and_paused(id, ended, _)
+      and id == job.id
+      and ended == outcome
+  }
 
-  _ = log.record(_ => :finished(job.id, outcome))
+  event = log.record(queues => queues.ending(job.id, outcome, pause_after, Clock.now()))
   Log.line("job {job.id} of {job.user}: {system.unquoted_line(outcome.describe())}")
+  if event is some(:failed_and_paused(_, _, _)) { log_pause(log.queues) }
 }

@@ -25,7 +25,7 @@ fn print_three_jobs(program: Setting) {
     _ = log.record(_ => :queued(Job { id, user: "ann", name: "doc", pages: 1 }))
   }
 
-  tasks.limit_waits(1h, () => run(folder, log, Printer.find(program, []), tasks.Notify.new()))
+  tasks.limit_waits(1h, () => run(folder, log, Printer.find(program, []), none, tasks.Notify.new()))
 }
 
 // Counts the records of a kind that have been written, and then synced.

@@ -30,6 +30,14 @@ pub fn Outcome.describe(self) -> Text {
   }
 }
 
+// Whether it counts toward a pause.
+pub fn Outcome.is_printer_failure(self) -> Bool {
+  match self {
+    :exited(_) | :killed(_) | :timed_out => true
+    :printed | :unreadable(_) | :start_failed(_) | :unknown => false
+  }
+}
+
 pub type Event =
   | queued(Job)
   | rejected(Rejection)
@@ -39,5 +47,7 @@ pub type Event =
   | weight_set(user: Text, weight: Weight)
   | paused(since: Moment)  // by an administrator
   | resumed
+  // A failure and the pause that it sets off are one record, so that no crash can part them.
+  | failed_and_paused(id: Int, outcome: Outcome, since: Moment)
 
 pub Event is Json

@@ -14,6 +14,7 @@ import ./journal { Journal }
 import ./leases
 import ./owners { FrontEnds }
 import ./printer { Printer }
+import ./queues { FailureLimit }
 import ./reports
 import ./spool { Spool }
 import ./unrenamed
@@ -67,10 +68,11 @@ type JobIds = List<Int> where it.size > 0
 type UserName = Text where not it.is_empty(), "can't be empty"
 
 data RunOptions {
-  printer: cli.Setting,    // the program that prints a job from its standard input
-  arguments: List<Text>,   // that program's arguments, after --
-  front_ends: List<Text>,  // an account that may submit for others, as USER@NAME
-  timeout: Timeout?,       // stop a job that takes longer than this
+  printer: cli.Setting,        // the program that prints a job from its standard input
+  arguments: List<Text>,       // that program's arguments, after --
+  front_ends: List<Text>,      // an account that may submit for others, as USER@NAME
+  timeout: Timeout?,           // stop a job that takes longer than this
+  pause_after: FailureLimit?,  // pause when this many jobs have failed in a row
 }
 
 type Timeout = Duration where it > 0s, "has to be above 0"
@@ -82,6 +84,7 @@ RunOptions is cli.Cli {
   arguments as "ARGUMENT"
   front_ends as "--front-end ACCOUNT"
   timeout as "--timeout DURATION"
+  pause_after as "--pause-after N"
 }
 
 fn run(folder: Spool, options: RunOptions) {
@@ -100,7 +103,7 @@ fn run(folder: Spool, options: RunOptions) {
       _ = sockets.until_signal(
         [:term, :int, :hup],
         forever,
-        () => dispatch.run(folder, log, device, new_job),
+        () => dispatch.run(folder, log, device, options.pause_after, new_job),
       )
 
       // The folder is watched until the last job has ended, since the next run couldn't tell which

@@ -1056,6 +1056,10 @@ test "a wrong command line exits with 2, and a wrong folder with 1" {
     }
 
     expect admin("pause 3").exit_code == 2
+    for limit in ["0", "-1", "x", "1.5"] {
+      expect admin("run --printer lp --pause-after {limit}").exit_code == 2
+    }
+
     for command in ["queues", "history", "cancel 1", "weight bo 2", "pause", "resume"] {
       expect admin(command).exit_code == 1
     }
@@ -1309,5 +1313,125 @@ test "whatever fails, a resume is made in full or not at all" {
     leave_jobs_waiting()
     succeed("pause")
     check_all_or_nothing("-s spool resume", reads: ["-s spool queues"])
+  })
+}
+
+const jammed = Script { code: 1 }
+
+fn start_with(options: Str) -> HostProcess {
+  spooler = start_command("-s spool run --printer lp {options}")
+  wait(1s)
+  spooler
+}
+
+fn is_paused_after(ids: Str) -> Bool {
+  pause_line() is some(line) and line.ends_with("Z after these jobs failed: {ids}")
+}
+
+// The numbers of the jobs that the printer command has been started for, in order.
+fn sent_ids() -> Text {
+  ids = Exec.start_settings.flat_map(start => start.env.filter(entry => entry.name == "SPOOL_JOB"))
+  ids.map(entry => copy entry.value).join(" ")
+}
+
+fn waiting_ids() -> Text {
+  rows =
+    admin("queues").stdout.lines().filter(row => row.contains(" waiting ")).map(row => copy row)
+  rows.filter_map(row => row.words().first()?.to_int()).sorted().map(id => "{id}").join(" ")
+}
+
+// Leaves the spooler running and paused, with jobs 1, 5 and 2 failed, and 3, 4 and 6 waiting.
+fn pause_on_dead_printer() {
+  Exec.register("lp", jammed)
+  first = start_with("--pause-after 3")
+  succeed("pause")
+  for name in ["ann@1", "ann@2", "ann@3", "ann@4", "bob@5", "bob@6"] { submit(name, "from {name}") }
+  expect sent() == "" and pause_line() == "paused since 2027-03-01T09:00:01Z by an administrator"
+
+  succeed("resume")
+  wait(2s)
+  expect sent_ids() == "1 5 2" and is_paused_after("1 5 2") and waiting_ids() == "3 4 6"
+  line = pause_line() else panic("it's paused")
+  expect first.stderr().ends_with("job 2 of ann: failed: exit code 1\n{line}\n")
+
+  first.signal(:kill)
+  second = start_with("--pause-after 3")
+  wait(print_time)
+  expect second.stderr() == "{line}\n" and sent_ids() == "1 5 2"
+}
+
+test "a dead printer is paused at the third failure, and a pause on top of that changes nothing" {
+  with_machine(() => {
+    pause_on_dead_printer()
+    before = admin("queues")
+    succeed("pause")
+    expect admin("queues") == before
+  })
+}
+
+test "a printed job or a resume clears the count, and an interruption or a restart doesn't" {
+  with_machine(() => {
+    hangs = Script { steps: [:sleep(1h)] }
+    for script in [jammed, Script {}, jammed, hangs, hangs] { Exec.register_once("lp", script) }
+    Exec.register("lp", jammed)
+    first = start_with("--pause-after 2 --timeout 2s")
+    succeed("pause")
+    for number in 1..=7 { submit("ann@{number}") }
+    succeed("resume")
+    wait(1s)
+    expect sent_ids() == "1 2 3 4"
+
+    first.signal(:kill)
+    _ = start_with("--pause-after 2 --timeout 2s")
+    wait(10s)
+    expect sent_ids() == "1 2 3 4 5" and is_paused_after("3 5")
+    succeed("resume")
+    wait(2s)
+    expect sent_ids() == "1 2 3 4 5 6 7" and is_paused_after("6 7")
+  })
+}
+
+test "a resume that ends no pause doesn't clear the count" {
+  with_machine(() => {
+    Exec.register("lp", jammed)
+    _ = start_with("--pause-after 2")
+    submit("ann@1")
+    succeed("resume")
+    submit("ann@2")
+    expect is_paused_after("1 2")
+  })
+}
+
+test "a failure during a pause leaves it its time and reason" {
+  with_machine(() => {
+    Exec.register("lp", Script { code: 1, steps: [:sleep(print_time)] })
+    spooler = start_with("--pause-after 1")
+    submit("ann@1")
+    succeed("pause")
+    wait(print_time)
+    expect spooler.stderr() == "job 1 of ann: failed: exit code 1\n"
+    expect pause_line() == "paused since 2027-03-01T09:00:02Z by an administrator"
+  })
+}
+
+test "whatever fails, no job starts after the failure that pauses the printer" {
+  set_time_limit(300s)
+  with_machine(() => {
+    leave_jobs_waiting()
+    Exec.register("lp", jammed)
+    simulate(() => {
+      spooler = start_with("--pause-after 1 --timeout 10m")
+      spooler.signal(:term)
+      _ = spooler.wait_for_exit(1h)
+    })
+
+    // This run has no limit, so it can't make up for a pause that was lost.
+    history = admin("history").stdout
+    has_failed =
+      ["exit code", "killed", "it took"].any(how => history.contains("bo@3   failed: {how}"))
+    stop(start_spooler())
+    if has_failed {
+      expect sent_ids() == "1 3" and is_paused_after("3") and waiting_ids() == "2"
+    }
   })
 }

@@ -3,7 +3,7 @@
 // A job is waiting, then perhaps printing, and then over, and it never goes back. That's why none
 // is sent twice, or after it was cancelled.
 import ./fair_share { Share }
-import ./jobs { Event, Job }
+import ./jobs { Event, Job, Outcome }
 
 pub type Queues {
   pub readonly next_id: Int = 1,
@@ -11,6 +11,7 @@ pub type Queues {
   pub readonly printing: Job? = none,
   pub readonly shares: List<Share> = [],  // in the order that the users first appeared
   pub readonly pause: Pause? = none,
+  pub readonly failures: List<Int> = [],  // the ids of the printer's failures in a row
 }
   claim every id, job in @waiting { job.id == id and id < @next_id }
   claim if @printing is some(job) { job.id < @next_id and not @waiting.has(job.id) }
@@ -26,7 +27,11 @@ pub type Queues {
 
   claim every share in @shares { is_oldest_first(share.queue.items()) }
 
-pub data Pause { since: Moment }
+pub data Pause { since: Moment, cause: Cause }
+pub type Cause = administrator | failures(ids: List<Int>)
+
+// How many failures in a row pause the printer.
+pub type FailureLimit = Int where it >= 1, "has to be 1 or more"
 
 spec fn has_one_share_each(shares: [Share]) -> Bool {
   every a in 0..shares.size {
@@ -87,6 +92,16 @@ pub fn Queues.next_job(self) -> Job? {
   copy @waiting[@shares[chosen].queue[0]]
 }
 
+// Returns the event that records this outcome for the job that's printing.
+pub fn Queues.ending(self, id: Int, outcome: Outcome, limit: FailureLimit?, now: Moment) -> Event {
+  is_at_limit = limit is some(count) and @failures.size + 1 >= count
+  if is_at_limit and outcome.is_printer_failure() and @pause is none {
+    :failed_and_paused(id, outcome, now)
+  } else {
+    :finished(id, outcome)
+  }
+}
+
 pub fn Queues.allows(self, event: Event) -> Bool {
   match event {
     :queued(job) => job.id == @next_id
@@ -97,6 +112,8 @@ pub fn Queues.allows(self, event: Event) -> Bool {
     :weight_set(_, _) => true
     :paused(_) => @pause is none
     :resumed => @pause is not none
+    :failed_and_paused(id, outcome, _) =>
+      @is_printing(id) and outcome.is_printer_failure() and @pause is none
   }
 }
 
@@ -116,7 +133,7 @@ pub fn Queues.apply(edit self, event: Event) {
   }
 
   claim if old @printing is some(job) {
-    (@printing == job or event is :finished(id, _) and id == job.id)
+    (@printing == job or event is :finished(id, _) | :failed_and_paused(id, _, _) and id == job.id)
       and (fails or event is not :started(_))
   }
 
@@ -178,7 +195,11 @@ pub fn Queues.apply(edit self, event: Event) {
       fair_share.take_turn(edit @shares, position, job.pages)
       @printing = job
     }
-    :finished(_, _) => @printing = none
+    :finished(id, outcome) => @finish(id, outcome)
+    :failed_and_paused(id, outcome, since) => {
+      @finish(id, outcome)
+      @pause = Pause { since, cause: :failures(@failures) }
+    }
     :cancelled(id) => {
       job = @waiting.swap_remove(id) else panic("only a waiting job may be cancelled")
       _ = dequeue(edit @shares, job)
@@ -187,9 +208,18 @@ pub fn Queues.apply(edit self, event: Event) {
       position = find_or_add(edit @shares, user)
       @shares[position].weight = weight
     }
-    :paused(since) => @pause = Pause { since }
-    :resumed => @pause = none
+    :paused(since) => @pause = Pause { since, cause: :administrator }
+    :resumed => {
+      @pause = none
+      @failures.clear()
+    }
   }
+}
+
+fn Queues.finish(edit self, id: Int, outcome: Outcome) {
+  @printing = none
+  if outcome is :printed { @failures.clear() }
+  if outcome.is_printer_failure() { @failures.push(id) }
 }
 
 fn find_or_add(edit shares: List<Share>, user: Str) -> Size {

@@ -147,6 +147,7 @@ type Change =
   | weigh(User, Small)
   | turns(Small)
   | finish
+  | jam  // The job fails, and the second in a row pauses the printer.
   | pause
   | resume
 
@@ -158,7 +159,7 @@ fn run_changes(changes: [Change], report: fn(Queues, Event)) {
       :batch(_, _, count) => count
       :leave(_) => queues.waiting.size
       :turns(count) => 2 * count - 1  // This may leave a job printing.
-      :cancel(_) | :weigh(_, _) | :finish | :pause | :resume => 1
+      :cancel(_) | :weigh(_, _) | :finish | :jam | :pause | :resume => 1
     }
 
     for _ in 0..repeats {
@@ -178,6 +179,7 @@ fn Queues.event_for(self, change: Change) -> Event? {
     :weigh(user, weight) => :weight_set(user.name, weight)
     :turns(_) if @printing is none => :started((try @next_job()).id)
     :turns(_) | :finish => :finished(try @printing?.id, :printed)
+    :jam => @ending(try @printing?.id, :exited(1), 2, Clock.now())
     :pause => if @pause is none { :paused(Clock.now()) } else { none }
     :resume => if @pause is none { none } else { :resumed }
   }
@@ -194,6 +196,10 @@ test "the order matches a plain model, as users come and go and weights change" 
       :queued(job) => model.submit(job)
       :started(id) => expect model.start()?.id == id
       :finished(_, _) => model.is_printing = false
+      :failed_and_paused(_, _, _) => {
+        model.is_printing = false
+        model.is_paused = true
+      }
       :cancelled(id) => model.jobs.retain(job => job.id != id)
       :weight_set(user, weight) => {
         at = model.position(user)
@@ -237,4 +243,49 @@ test "nobody waits for more than a round and a job's worth of a rival's share" (
       owed[job.user] = weight - 1 + job.pages
     }
   })
+}
+
+type Limit = Int where 1 <= it <= 4
+
+// An administrator may pause or resume while the job is printing, and again after it.
+data Turn { during: Order, outcome: Outcome, later: Order, limit: Limit? }
+type Order = nothing | pause | resume
+
+// Why the printer is paused, if it is, and the failures in a row, by the ticket's words.
+type PauseModel { pause: Pause? = none, failures: List<Int> = [] }
+
+fn PauseModel.obey(edit self, order: Order, edit queues: Queues, now: Moment) {
+  if order is :pause and @pause is none {
+    queues.apply(:paused(now))
+    @pause = Pause { since: now, cause: :administrator }
+  }
+
+  if order is :resume and @pause is not none {
+    queues.apply(:resumed)
+    self = PauseModel {}
+  }
+}
+
+test "the printer pauses when a plain model does, and for the same reason" (turns: List<Turn>) {
+  var queues = Queues.new(), model = PauseModel {}
+  queues.submit("a", count: turns.size)
+  for number, turn in turns {
+    now = Moment.epoch() + number * 1m
+    if queues.next_job() is some(job) {
+      expect model.pause is none
+      queues.apply(:started(job.id))
+      model.obey(turn.during, edit queues, now)
+      queues.apply(queues.ending(job.id, turn.outcome, turn.limit, now + 1s))
+      if turn.outcome is :printed { model.failures = [] }
+      if turn.outcome is :exited(_) | :killed(_) | :timed_out {
+        model.failures.push(job.id)
+        if model.pause is none and turn.limit is some(limit) and model.failures.size >= limit {
+          model.pause = Pause { since: now + 1s, cause: :failures(model.failures) }
+        }
+      }
+    }
+
+    expect queues.pause == model.pause and queues.failures == model.failures
+    model.obey(turn.later, edit queues, now + 2s)
+  }
 }

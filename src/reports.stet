@@ -28,7 +28,12 @@ pub fn queue_tables(state: Queues) -> Text {
 }
 
 pub fn pause_line(pause: Pause) -> Text {
-  "paused since {to_the_second(pause.since)} by an administrator"
+  cause = match pause.cause {
+    :administrator => "by an administrator"
+    :failures(ids) => "after these jobs failed: " + ids.map(id => "{id}").join(" ")
+  }
+
+  "paused since {to_the_second(pause.since)} {cause}"
 }
 
 fn to_the_second(moment: Moment) -> Text { time.Timestamp.of(moment).format_fixed(0) }
@@ -48,7 +53,7 @@ pub fn History.new() -> History {
 pub fn History.add(edit self, before: Queues, record: Record) {
   ended = to_the_second(record.time)
   match record.event {
-    :finished(_, outcome) => {
+    :finished(_, outcome) | :failed_and_paused(_, outcome, _) => {
       job = before.printing else panic("only a job that's printing can finish")
       @add_job(job, ended, outcome.describe())
     }
