@@ -2,8 +2,15 @@
 import json { Json }
 import ./fair_share { Pages, Weight }
 
-// `name` is the name that its file had in the spool folder.
-pub data Job { id: Int, user: Text, name: Text, pages: Pages }
+pub data Job {
+  id: Int,
+  user: Text,
+  name: Text,  // the name that its file had in the spool folder
+  pages: Pages,
+  retry_of: Int? = none,  // the job whose file it took over
+}
+
+pub fn Job.retry_as(self, id: Int) -> Job { Job { ..self, id, retry_of: @id } }
 
 // A file that was taken but can't be printed. It uses up an id, so that it has an outcome to show.
 pub data Rejection { id: Int, user: Text, name: Text, reason: Text }

@@ -11,7 +11,9 @@ pub type Queues {
   pub readonly printing: Job? = none,
   pub readonly shares: List<Share> = [],  // in the order that the users first appeared
   pub readonly pause: Pause? = none,
-  pub readonly failures: List<Int> = [],  // the ids of the printer's failures in a row
+  pub readonly failures: List<Int> = [],          // the ids of the printer's failures in a row
+  pub readonly retryable: Map<Int, Job> = Map(),  // failed or interrupted, and not yet retried
+  pub readonly retried_as: Map<Int, Int> = Map(),
 }
   claim every id, job in @waiting { job.id == id and id < @next_id }
   claim if @printing is some(job) { job.id < @next_id and not @waiting.has(job.id) }
@@ -104,7 +106,7 @@ pub fn Queues.ending(self, id: Int, outcome: Outcome, limit: FailureLimit?, now:
 
 pub fn Queues.allows(self, event: Event) -> Bool {
   match event {
-    :queued(job) => job.id == @next_id
+    :queued(job) => job.id == @next_id and (job.retry_of is none or @is_valid_retry(job))
     :rejected(rejection) => rejection.id == @next_id
     :started(id) => @printing is none and @pause is none and @waiting.has(id)
     :finished(id, _) => @is_printing(id)
@@ -115,6 +117,10 @@ pub fn Queues.allows(self, event: Event) -> Bool {
     :failed_and_paused(id, outcome, _) =>
       @is_printing(id) and outcome.is_printer_failure() and @pause is none
   }
+}
+
+fn Queues.is_valid_retry(self, job: Job) -> Bool {
+  job.retry_of is some(id) and @retryable.get(id) is some(failed) and job == failed.retry_as(job.id)
 }
 
 pub fn Queues.apply(edit self, event: Event) {
@@ -187,6 +193,10 @@ pub fn Queues.apply(edit self, event: Event) {
       @shares[position].queue.push_back(job.id)
       @waiting[job.id] = job
       @next_id += 1
+      if job.retry_of is some(id) {
+        _ = @retryable.swap_remove(id)
+        @retried_as[id] = job.id
+      }
     }
     :rejected(_) => @next_id += 1
     :started(id) => {
@@ -195,9 +205,9 @@ pub fn Queues.apply(edit self, event: Event) {
       fair_share.take_turn(edit @shares, position, job.pages)
       @printing = job
     }
-    :finished(id, outcome) => @finish(id, outcome)
-    :failed_and_paused(id, outcome, since) => {
-      @finish(id, outcome)
+    :finished(_, outcome) => @finish(outcome)
+    :failed_and_paused(_, outcome, since) => {
+      @finish(outcome)
       @pause = Pause { since, cause: :failures(@failures) }
     }
     :cancelled(id) => {
@@ -216,10 +226,10 @@ pub fn Queues.apply(edit self, event: Event) {
   }
 }
 
-fn Queues.finish(edit self, id: Int, outcome: Outcome) {
-  @printing = none
-  if outcome is :printed { @failures.clear() }
-  if outcome.is_printer_failure() { @failures.push(id) }
+fn Queues.finish(edit self, outcome: Outcome) {
+  job = @printing.take() else panic("only a job that's printing may finish")
+  if outcome.is_printer_failure() { @failures.push(job.id) }
+  if outcome is :printed { @failures.clear() } else { @retryable[job.id] = job }
 }
 
 fn find_or_add(edit shares: List<Share>, user: Str) -> Size {

@@ -76,6 +76,41 @@ test "a pause holds the jobs, and the turns then go on where they left off" {
   expect queues.print() == "b3 a2 b4"
 }
 
+// Starts the next job, and ends it with this outcome.
+fn Queues.end_next(edit self, outcome: Outcome) -> Job {
+  job = @next_job() else panic("nothing is waiting")
+  @apply(:started(job.id))
+  @apply(:finished(job.id, outcome))
+  job
+}
+
+test "a job that didn't print can be retried once, as it was, at the back of its user's queue" {
+  var queues = Queues.new()
+  queues.submit("a", pages: 3)
+  queues.submit("a")
+  failed = queues.end_next(
+    each(Outcome.exited(1), :killed(9), :timed_out, :unreadable(""), :start_failed(""), :unknown)
+  )
+
+  again = failed.retry_as(3)
+  expect again == Job { id: 3, user: "a", name: "doc", pages: 3, retry_of: 1 }
+  for wrong in [Job { ..again, pages: 1 }, Job { ..again, user: "b" }, failed.retry_as(1)] {
+    expect queues.apply(:queued(wrong)) fails Impossible {}
+  }
+
+  queues.apply(:queued(again))
+  expect queues.apply(:queued(failed.retry_as(4))) fails Impossible {}
+  expect queues.print() == "a2 a3"
+}
+
+test "a job that's waiting or was printed can't be retried" {
+  var queues = Queues.new()
+  queues.submit("a", count: 2)
+  for job in [queues.end_next(:printed), queues.waiting[2]] {
+    expect not queues.allows(:queued(job.retry_as(3)))
+  }
+}
+
 type User = ann | bo | cy
 type Small = Int where 1 <= it <= 9
 type Step = submit(User, Small) | cancel(Small) | weigh(User, Small) | print
@@ -150,6 +185,7 @@ type Change =
   | jam  // The job fails, and the second in a row pauses the printer.
   | pause
   | resume
+  | retry(nth: Small)
 
 // Makes each change to real queues, and reports each event along with the queues before it.
 fn run_changes(changes: [Change], report: fn(Queues, Event)) {
@@ -159,7 +195,7 @@ fn run_changes(changes: [Change], report: fn(Queues, Event)) {
       :batch(_, _, count) => count
       :leave(_) => queues.waiting.size
       :turns(count) => 2 * count - 1  // This may leave a job printing.
-      :cancel(_) | :weigh(_, _) | :finish | :jam | :pause | :resume => 1
+      :cancel(_) | :weigh(_, _) | :retry(_) | :finish | :jam | :pause | :resume => 1
     }
 
     for _ in 0..repeats {
@@ -180,6 +216,7 @@ fn Queues.event_for(self, change: Change) -> Event? {
     :turns(_) if @printing is none => :started((try @next_job()).id)
     :turns(_) | :finish => :finished(try @printing?.id, :printed)
     :jam => @ending(try @printing?.id, :exited(1), 2, Clock.now())
+    :retry(nth) => :queued((try @retryable.values().get(nth - 1)).retry_as(@next_id))
     :pause => if @pause is none { :paused(Clock.now()) } else { none }
     :resume => if @pause is none { none } else { :resumed }
   }
