@@ -1,6 +1,7 @@
 // The commands that change the queues. They work whether or not the spooler is running, since it
 // reads the journal before it starts each job.
 import ./fair_share { Weight }
+import ./jobs { Job }
 import ./journal { Journal }
 import ./queues { Queues }
 import ./spool { Spool }
@@ -31,10 +32,43 @@ pub fn cancel(folder: Spool, edit log: Journal, id: Int) {
 
   _ = log.record(state => {
     if cancel_refusal(state, id) is some(refusal) { fail refusal }
+    folder.hand_over(state.waiting[id])
     :cancelled(id)
   })
 
   folder.discard(id)
+}
+
+pub type RetryRefusal = no_such_job | not_failed | already_retried(new_id: Int) | file_gone
+
+pub fn RetryRefusal.message(self) -> LogLine {
+  match self {
+    :no_such_job => "there's no such job"
+    :not_failed => "it hasn't failed or been interrupted"
+    :already_retried(new_id) => "it has already been retried as job {new_id}"
+    :file_gone => "its file is gone"
+  }
+}
+
+fn job_to_retry(state: Queues, id: Int) -> Job {
+  if state.retryable.get(id) is some(job) { return job }
+  if state.retried_as.get(id) is some(new_id) { fail RetryRefusal.already_retried(new_id) }
+  if 1 <= id < state.next_id { fail RetryRefusal.not_failed }
+  fail RetryRefusal.no_such_job
+}
+
+// Returns the new job's id.
+pub fn retry(folder: Spool, edit log: Journal, id: Int) -> Int {
+  _lock = folder.lock_numbers()
+  event = log.record(state => {
+    failed = job_to_retry(state, id)
+    if not folder.has_document(failed) { fail RetryRefusal.file_gone }
+    :queued(failed.retry_as(state.next_id))
+  })
+
+  some(:queued(job)) = event else panic("a retry is recorded or refused")
+  folder.hand_over(job)
+  job.id
 }
 
 pub fn set_weight(edit log: Journal, user: Str, weight: Weight) {

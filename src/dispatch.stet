@@ -99,7 +99,7 @@ fn print_next(
     last record_outcome(_, job, outcome) returned _ and job.id == id and outcome is :printed
   }
 
-  job = record_start(edit log) else return false
+  job = record_start(folder, edit log) else return false
   outcome = device.send(folder, job)
   record_outcome(edit log, job, outcome, pause_after)
   if outcome is :printed { folder.discard(job.id) }
@@ -112,14 +112,19 @@ fn print_next(
   true
 }
 
-fn record_start(edit log: Journal) -> Job? {
+fn record_start(folder: Spool, edit log: Journal) -> Job? {
   claim if succeeds and result is some(job) { Journal.record returned some(:started(job.id)) }
   claim if succeeds { last Queues.next_job returned next and result == next }
 
   // The choice is made after reading the cancels, weights and pauses that others have recorded.
   claim before Queues.next_job(_) { Journal.catch_up returned _ }
 
-  _ = try log.record(queues => queues.next_job().map(job => :started(job.id)))
+  _ = try log.record(queues => {
+    job = try queues.next_job()
+    folder.hand_over(job)
+    :started(job.id)
+  })
+
   copy log.queues.printing
 }
 

@@ -62,9 +62,7 @@ pub fn run(folder: Spool, log: Journal, front_ends: FrontEnds, new_job: tasks.No
 }
 
 fn Intake.serve(edit self) {
-  id = @journal.queues.next_id
-  if @spool.taken_file(id) is some(name) { @spool.finish_taking(name, id) }
-  @record_taken_files()
+  @finish_earlier_run()
   @list_incoming()
   while not tasks.is_canceled() {
     if replace(edit @may_have_swap, false) {
@@ -75,6 +73,20 @@ fn Intake.serve(edit self) {
     if @take_arrivals() or @may_have_swap { continue }
     @note_changes(if @arrivals.by_name.is_empty() { forever } else { recheck_interval })
   }
+}
+
+fn Intake.finish_earlier_run(edit self) {
+  _lock = @reserve_number()
+  id = @journal.queues.next_id
+  if @spool.taken_file(id) is some(name) { @spool.finish_taking(name, id) }
+  @record_taken_files()
+}
+
+// Until the lock is dropped, no retry can take the number that `journal` has as the next.
+fn Intake.reserve_number(edit self) -> io.Lock {
+  lock = @spool.lock_numbers()
+  if @journal.is_behind() { _ = @journal.record(_ => none) }
+  lock
 }
 
 fn is_subfolder(_path: [u8], is_folder: Bool) -> Bool { is_folder }
@@ -198,6 +210,7 @@ fn Intake.list_incoming(edit self) {
 fn Intake.take_arrivals(edit self) -> Bool {
   var has_taken = false
   for name in @arrivals.oldest_first() {
+    _lock = @reserve_number()
     @spool.make_job_folder(@journal.queues.next_id)
 
     // The file may have been replaced by now, so nothing slow comes between this and the move.

@@ -37,7 +37,7 @@ claim before Spool.take_file(_, name, _) {
 // A file only arrives by a reported change or a listing, and is only taken by `take_if_ready`. The
 // claims on those functions say when.
 claim never uses Spool.take_file except [intake.Intake.take_if_ready]
-claim never uses io.rename except [Spool.take_file, Spool.set_up]
+claim never uses io.rename except [Spool.take_file, Spool.set_up, Spool.hand_over]
 claim never uses Arrivals.note except [intake.Intake.note_change]
 claim never uses intake.Intake.note_change except [intake.Intake.note_changes]
 claim never uses Arrivals.start_over except [intake.Intake.list_incoming]
@@ -60,6 +60,7 @@ type Action =
   | queues                                  // list the users and their jobs
   | history                                 // list each job's outcome
   | cancel(jobs: JobIds)                    // cancel jobs that are waiting
+  | retry(jobs: JobIds)                     // queue jobs again that failed or were interrupted
   | weight(user: UserName, weight: Weight)  // set a user's weight, which starts at 1
   | pause                                   // start no more jobs until resume
   | resume                                  // end a pause
@@ -126,6 +127,20 @@ fn cancel_jobs(folder: Spool, ids: [Int]) -> u8 {
   exit_code
 }
 
+fn retry_jobs(folder: Spool, ids: [Int]) -> u8 {
+  var log = folder.recover(), exit_code: u8 = 0
+  for id in ids {
+    new_id = admin.retry(folder, edit log, id) catch admin.RetryRefusal(refusal) {
+      exit_code = io.report(1, "spooler: can't retry job {id}: {refusal.message()}")
+      continue
+    }
+
+    io.write_stdout("job {id} is queued again as job {new_id}\n")
+  }
+
+  exit_code
+}
+
 fn perform(folder: Spool, action: Action) -> u8 {
   match action {
     :run(options) => run(folder, options)
@@ -136,6 +151,7 @@ fn perform(folder: Spool, action: Action) -> u8 {
       io.write_stdout(history.text())
     }
     :cancel(ids) => return cancel_jobs(folder, ids)
+    :retry(ids) => return retry_jobs(folder, ids)
     :weight(user, weight) => {
       var log = Journal.open(folder.journal())
       admin.set_weight(edit log, user, weight)

@@ -1055,12 +1055,15 @@ test "a wrong command line exits with 2, and a wrong folder with 1" {
       expect admin(command).exit_code == 2
     }
 
-    expect admin("pause 3").exit_code == 2
+    for command in ["pause 3", "resume 3", "retry", "retry one"] {
+      expect admin(command).exit_code == 2
+    }
+
     for limit in ["0", "-1", "x", "1.5"] {
       expect admin("run --printer lp --pause-after {limit}").exit_code == 2
     }
 
-    for command in ["queues", "history", "cancel 1", "weight bo 2", "pause", "resume"] {
+    for command in ["queues", "history", "cancel 1", "weight bo 2", "pause", "resume", "retry 1"] {
       expect admin(command).exit_code == 1
     }
   })
@@ -1433,5 +1436,149 @@ test "whatever fails, no job starts after the failure that pauses the printer" {
     if has_failed {
       expect sent_ids() == "1 3" and is_paused_after("3") and waiting_ids() == "2"
     }
+  })
+}
+
+fn queued_again(old_id: Int, new_id: Int) -> Text {
+  "job {old_id} is queued again as job {new_id}\n"
+}
+
+fn refused(id: Int, reason: Str) -> Text { "spooler: can't retry job {id}: {reason}\n" }
+
+fn kept_folders() -> Text {
+  var names = ""
+  as_user(() => { names = io.list_names("spool/state/jobs").join(" ") })
+  names
+}
+
+test "a dead printer's jobs are retried, and take their turns with the rest once it's mended" {
+  with_machine(() => {
+    pause_on_dead_printer()
+    stdout = queued_again(1, 7) + queued_again(5, 8) + queued_again(2, 9)
+    expect admin("retry 1 5 2") == CommandResult { stdout }
+    wait(print_time)
+    expect sent_ids() == "1 5 2" and kept_folders() == "3 4 6 7 8 9"
+    expect read_file("spool/state/jobs/8/bob@5") == "from bob@5"
+
+    Exec.register("lp", Script {})
+    succeed("resume")
+    wait(2s)
+    expect sent_ids() == "1 5 2 6 3 8 4 7 9" and kept_folders() == ""
+    expect admin("history").stdout == """
+      JOB  USER  PAGES  ENDED                 NAME   OUTCOME
+        1  ann       1  2027-03-01T09:00:07Z  ann@1  failed: exit code 1 (retried as job 7)
+        5  bob       1  2027-03-01T09:00:07Z  bob@5  failed: exit code 1 (retried as job 8)
+        2  ann       1  2027-03-01T09:00:07Z  ann@2  failed: exit code 1 (retried as job 9)
+        6  bob       1  2027-03-01T09:02:10Z  bob@6  printed
+        3  ann       1  2027-03-01T09:02:10Z  ann@3  printed
+        8  bob       1  2027-03-01T09:02:10Z  bob@5  printed
+        4  ann       1  2027-03-01T09:02:10Z  ann@4  printed
+        7  ann       1  2027-03-01T09:02:10Z  ann@1  printed
+        9  ann       1  2027-03-01T09:02:10Z  ann@2  printed
+
+      """
+  })
+}
+
+test "retry gives the first reason that applies, and goes on with the other jobs" {
+  with_machine(() => {
+    first = start_spooler()
+    for name in ["printed", "cancelled"] { submit(name) }
+    submit("empty", "")
+    succeed("cancel 2")
+    Exec.register_once("lp", jammed)
+    for name in ["failed", "interrupted"] { submit(name) }
+    wait(print_time)
+    first.signal(:kill)
+    _ = start_spooler()
+    remove_file("spool/state/jobs/4/failed")
+
+    stderr = [1, 2, 3].map(id => refused(id, "it hasn't failed or been interrupted")).join("")
+      + refused(4, "its file is gone")
+      + refused(5, "it has already been retried as job 6")
+      + refused(99, "there's no such job")
+    expect admin("retry 1 2 3 4 5 5 99")
+      == CommandResult { exit_code: 1, stdout: queued_again(5, 6), stderr }
+    wait(2s)
+    expect sent_ids() == "1 4 5 6"
+    expect admin("retry 6 0 7").stderr
+      == refused(6, "it hasn't failed or been interrupted")
+        + refused(0, "there's no such job")
+        + refused(7, "there's no such job")
+  })
+}
+
+// Returns the spooler, with job 1 failed and the printer mended.
+fn start_with_failed_job() -> HostProcess {
+  Exec.register_once("lp", jammed)
+  spooler = start_spooler()
+  submit("ann@1", "the whole document")
+  spooler
+}
+
+test "of ten retries at once, one succeeds, and its job can be cancelled" {
+  with_machine(() => {
+    _ = start_with_failed_job()
+    succeed("pause")
+    results = simulate(only: [], () => tasks.map_index(10, _ => admin("retry 1")))
+    too_late = refused(1, "it has already been retried as job 2")
+    expect results.count(reply => reply == CommandResult { stdout: queued_again(1, 2) }) == 1
+    expect results.count(reply => reply == CommandResult { exit_code: 1, stderr: too_late }) == 9
+    expect waiting_ids() == "2"
+
+    succeed("cancel 2")
+    succeed("resume")
+    wait(2s)
+    expect sent_ids() == "1" and kept_folders() == ""
+    stderr = too_late + refused(2, "it hasn't failed or been interrupted")
+    expect admin("retry 1 2") == CommandResult { exit_code: 1, stderr }
+  })
+}
+
+test "failures count without a limit, and a retry that fails can be retried" {
+  with_machine(() => {
+    Exec.register("lp", jammed)
+    first = start_spooler()
+    for number in 1..=5 { submit("ann@{number}") }
+    expect sent_ids() == "1 2 3 4 5" and pause_line() is none
+    stop(first)
+    expect admin("retry 3") == CommandResult { stdout: queued_again(3, 6) }
+    _ = start_with("--pause-after 2")
+    expect sent_ids() == "1 2 3 4 5 6" and is_paused_after("1 2 3 4 5 6")
+    expect admin("retry 6") == CommandResult { stdout: queued_again(6, 7) }
+    expect read_file("spool/state/jobs/7/ann@3") == "hello\n"
+  })
+}
+
+test "a retry and a file that's being taken each get a number and a folder of their own" {
+  with_machine(() => {
+    _ = start_with_failed_job()
+    succeed("pause")
+    delay = each(0..40) * 1ms
+    (_, reply) = tasks.all(
+      () => submit("bo@new", "another"),
+      () => {
+        wait(delay)
+        admin("retry 1")
+      },
+    )
+
+    (retried, new) = if reply.stdout == queued_again(1, 2) { (2, 3) } else { (3, 2) }
+    expect reply == CommandResult { stdout: queued_again(1, retried) }
+    expect waiting_ids() == "2 3" and kept_folders() == "2 3"
+    expect read_file("spool/state/jobs/{retried}/ann@1") == "the whole document"
+    expect read_file("spool/state/jobs/{new}/bo@new") == "another"
+  })
+}
+
+test "a retry isn't held up by a long batch of new files" {
+  with_machine(() => {
+    stop(start_with_failed_job())
+    succeed("pause")
+    for number in 1..=20 { write_file("spool/incoming/bo@{number}", "hello") }
+    set_disk_fault(:slow(100ms))
+    _ = start_spooler()
+    wait(2s)
+    expect admin("retry 1").exit_code == 0 and waiting_ids().words().count() < 10
   })
 }

@@ -43,7 +43,10 @@ fn job_row(job: Job, status: Str) -> List<Text> {
 }
 
 // The jobs that are over, in the order that they ended.
-pub type History { rows: List<List<Text>> }
+pub type History {
+  rows: List<List<Text>>,
+  row_of: Map<Int, Size> = Map(),  // by the job's id
+}
 
 pub fn History.new() -> History {
   History { rows: [["JOB", "USER", "PAGES", "ENDED", "NAME", "OUTCOME"]] }
@@ -60,11 +63,16 @@ pub fn History.add(edit self, before: Queues, record: Record) {
     :cancelled(id) => @add_job(before.waiting[id], ended, "cancelled")
     :rejected(file) =>
       @rows.push(["{file.id}", file.user, "-", ended, file.name, "rejected: {file.reason}"])
-    :queued(_) | :started(_) | :weight_set(_, _) | :paused(_) | :resumed => {}
+    :queued(job) => if job.retry_of is some(id) {
+      edit outcome = @rows[@row_of[id]].last() else panic("a row ends with its outcome")
+      outcome.add(" (retried as job {job.id})")
+    }
+    :started(_) | :weight_set(_, _) | :paused(_) | :resumed => {}
   }
 }
 
 fn History.add_job(edit self, job: Job, ended: Str, outcome: Str) {
+  @row_of[job.id] = @rows.size
   @rows.push(["{job.id}", job.user, "{job.pages}", ended, job.name, outcome])
 }
 

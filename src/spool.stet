@@ -7,6 +7,7 @@
 //     state/lock          held by the running spooler
 import file_details
 import io
+import ./jobs { Job }
 import ./journal { Damaged, Journal }
 import ./leases
 
@@ -77,6 +78,15 @@ pub fn Spool.is_open_for_writing(self, name: Str) -> Bool? {
   if is_open == false and io.stat_no_follow(path) is none { none } else { is_open }
 }
 
+// A file is moved to its job's folder before the job is recorded, so a retry could take its number
+// in between. Whoever gives out a number holds this lock. It's on folders, since the spooler's
+// account couldn't open a lock file that root had made.
+pub fn Spool.lock_numbers(self) -> io.Lock {
+  // Waiters aren't served in order. Whoever waits holds this gate, so a batch can't keep them out.
+  _gate = io.lock("{@top}/state/")
+  io.lock("{@jobs()}/")
+}
+
 pub fn Spool.make_job_folder(self, id: Int) {
   if not io.exists(@job_folder(id)) { io.make_folders(@job_folder(id)) }
 }
@@ -109,6 +119,18 @@ pub fn Spool.finish_taking(self, name: Str, id: Int) {
 pub fn Spool.taken_file(self, id: Int) -> Text? {
   if not io.exists(@job_folder(id)) { return none }
   copy io.list_names(@job_folder(id)).first()
+}
+
+pub fn Spool.has_document(self, job: Job) -> Bool {
+  io.stat_no_follow(@job_file(job.id, job.name)) is not none
+}
+
+// Gives a retry the file of the job that it replaces. The whole folder moves, so it keeps its
+// owner. `retry` does this just after its record, but may be slow or killed, so whoever next needs
+// the file does it too.
+pub fn Spool.hand_over(self, job: Job) {
+  old_id = job.retry_of else return
+  io.rename(@job_folder(old_id), @job_folder(job.id)) catch io.Error { reason: :missing, .. } {}
 }
 
 // Opens a job's file without following a link, which could lead to a file that its user can't read.
