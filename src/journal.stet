@@ -27,7 +27,7 @@ pub Damaged is Shown {
 }
 
 // Reads the whole journal. `visit` is given each record, and the queues as they were before it.
-pub fn Journal.read(path: Path, visit: fn(Queues, Record)) -> Journal {
+pub fn Journal.read<E>(path: Path, visit: fn(Queues, Record) fails E) -> Journal {
   // Without the lock, it could read a record that its writer then fails to sync, and cuts off.
   claim before Journal.catch_up(_, _, _) { io.File.lock returned _ }
 
@@ -88,7 +88,7 @@ pub fn Journal.record<E>(edit self, decide: fn(Queues) -> Event? fails E) -> Eve
 
 // Each record is synced before the next is written, so a crash can only spoil the last line. That
 // one was never acted on, and is left for the next `record` to cut off.
-fn Journal.catch_up(edit self, file: io.File, visit: fn(Queues, Record)) {
+fn Journal.catch_up<E>(edit self, file: io.File, visit: fn(Queues, Record) fails E) {
   claim every id: Int {
     if (old @queues).has_left(id) { @queues.has_left(id) }
   }

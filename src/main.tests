@@ -1582,3 +1582,77 @@ test "a retry isn't held up by a long batch of new files" {
     expect admin("retry 1").exit_code == 0 and waiting_ids().words().count() < 10
   })
 }
+
+// Retries job 1 if that can still be done, and checks that its document is then sent just once
+// more.
+fn check_retried_once(was_promised: Bool) {
+  spooler = start_spooler()
+  again = admin("retry 1")
+  if was_promised or again.exit_code != 0 {
+    expect again.stderr == refused(1, "it has already been retried as job 2")
+  }
+
+  expect waiting_ids() == "2" and kept_folders() == "2"
+  expect read_file("spool/state/jobs/2/ann@1") == "the whole document"
+  succeed("resume")
+  wait(print_time * 2)
+  stop(spooler)
+  expect sent_ids() == "1 2" and kept_folders() == ""
+  expect admin("history").stdout.contains("(retried as job 2)")
+}
+
+test "whatever fails, a job can still be retried, or its one new job has the whole document" {
+  set_time_limit(300s)
+  with_machine(() => {
+    stop(start_with_failed_job())
+    succeed("pause")
+    was_promised = simulate(() => admin("retry 1").exit_code == 0)
+
+    // The next command may build on what the first one left unsynced.
+    if each(false, true) { _ = admin("retry 99") }
+    power_loss()
+    check_retried_once(was_promised)
+  })
+}
+
+test "a running spooler finds the file of a retry that was killed" {
+  with_machine(() => {
+    _ = start_with_failed_job()
+    set_disk_fault(:slow(100ms))
+    retry = start_command("-s spool retry 1")
+    wait(25ms + each(0..16) * 50ms)
+    retry.signal(:kill)
+    set_disk_fault(:ok)
+    wait(print_time * 2)
+    if sent_ids() == "1" {
+      expect read_file("spool/state/jobs/1/ann@1") == "the whole document"
+    } else {
+      expect sent_ids() == "1 2" and kept_folders() == ""
+      expect admin("history").stdout.ends_with("ann@1  printed\n")
+    }
+  })
+}
+
+test "a start follows a file through several retries whose moves were undone" {
+  with_machine(() => {
+    Exec.register_once("lp", jammed)
+    first = start_with_failed_job()
+    expect admin("retry 1").exit_code == 0
+    wait(2s)
+    stop(first)
+    expect admin("retry 2") == CommandResult { stdout: queued_again(2, 3) }
+    as_user(() => io.rename("spool/state/jobs/3", "spool/state/jobs/1"))
+    _ = start_spooler()
+    expect kept_folders() == "3" and read_file("spool/state/jobs/3/ann@1") == "the whole document"
+  })
+}
+
+test "a file that's put back under a retried job's number doesn't disturb the new job" {
+  with_machine(() => {
+    stop(start_with_failed_job())
+    expect admin("retry 1").exit_code == 0
+    write_file("spool/state/jobs/1/ann@1", "from a backup")
+    _ = start_spooler()
+    expect sent_ids() == "1 2" and read_file("spool/state/jobs/2/ann@1") == "the whole document"
+  })
+}

@@ -130,7 +130,10 @@ pub fn Spool.has_document(self, job: Job) -> Bool {
 // the file does it too.
 pub fn Spool.hand_over(self, job: Job) {
   old_id = job.retry_of else return
-  io.rename(@job_folder(old_id), @job_folder(job.id)) catch io.Error { reason: :missing, .. } {}
+  io.rename(@job_folder(old_id), @job_folder(job.id)) catch e {
+    // It has been moved already, and perhaps someone has then put a copy back.
+    if e.reason is not :missing | :not_empty | :exists { fail e }
+  }
 }
 
 // Opens a job's file without following a link, which could lead to a file that its user can't read.
@@ -145,9 +148,9 @@ pub fn Spool.discard(self, id: Int) {
   io.remove_tree(@job_folder(id)) catch e { Log.line("couldn't remove {e}") }
 }
 
-// Reads the journal, and discards the files that an earlier run didn't get to.
+// Reads the journal, and discards or hands over the files that an earlier run didn't get to.
 pub fn Spool.recover(self) -> Journal {
-  present = Set.of(io.list_names(@jobs()))
+  var present = Set.of(io.list_names(@jobs()))
   Journal.read(@journal(), (_, record) => {
     claim before Spool.discard(_, id) {
       record.event == :finished(id, :printed) or record.event == :cancelled(id)
@@ -155,6 +158,12 @@ pub fn Spool.recover(self) -> Journal {
 
     if record.event is :finished(id, :printed) | :cancelled(id) and present.has("{id}") {
       @discard(id)
+    }
+
+    if record.event is :queued(job) and job.retry_of is some(old_id) and present.has("{old_id}") {
+      io.sync(@journal())  // Its writer may have been killed before it synced the record.
+      @hand_over(job)
+      present.add("{job.id}")
     }
   })
 }
