@@ -63,6 +63,7 @@ pub fn retry(folder: Spool, edit log: Journal, id: Int) -> Int {
   event = log.record(state => {
     failed = job_to_retry(state, id)
     if not folder.has_document(failed) { fail RetryRefusal.file_gone }
+    folder.set_aside(state.next_id)
     :queued(failed.retry_as(state.next_id))
   })
 

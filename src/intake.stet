@@ -78,6 +78,7 @@ fn Intake.serve(edit self) {
 fn Intake.finish_earlier_run(edit self) {
   _lock = @reserve_number()
   id = @journal.queues.next_id
+  @spool.bring_back(id)
   if @spool.taken_file(id) is some(name) { @spool.finish_taking(name, id) }
   @record_taken_files()
 }

@@ -37,7 +37,15 @@ claim before Spool.take_file(_, name, _) {
 // A file only arrives by a reported change or a listing, and is only taken by `take_if_ready`. The
 // claims on those functions say when.
 claim never uses Spool.take_file except [intake.Intake.take_if_ready]
-claim never uses io.rename except [Spool.take_file, Spool.set_up, Spool.hand_over]
+
+claim never uses io.rename except [
+  Spool.take_file,
+  Spool.set_up,
+  Spool.hand_over,
+  Spool.set_aside,
+  Spool.bring_back,
+]
+
 claim never uses Arrivals.note except [intake.Intake.note_change]
 claim never uses intake.Intake.note_change except [intake.Intake.note_changes]
 claim never uses Arrivals.start_over except [intake.Intake.list_incoming]

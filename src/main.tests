@@ -1656,3 +1656,51 @@ test "a file that's put back under a retried job's number doesn't disturb the ne
     expect sent_ids() == "1 2" and read_file("spool/state/jobs/2/ann@1") == "the whole document"
   })
 }
+
+// Retries job 1 if that's still to do. It and bo's new file may be numbered in either order.
+fn check_retry_and_new_file_are_printed() {
+  _ = start_spooler()
+  _ = admin("retry 1")
+  retried = if admin("history").stdout.contains("(retried as job 2)") { 2 } else { 3 }
+  expect waiting_ids() == "2 3" and kept_folders() == "2 3"
+  expect read_file("spool/state/jobs/{retried}/ann@1") == "the whole document"
+  expect read_file("spool/state/jobs/{5 - retried}/bo@new") == "another"
+  succeed("resume")
+  wait(print_time * 3)
+  expect sent() == "ann@1 ann@1 bo@new" and kept_folders() == ""
+}
+
+test "whatever fails, a retry doesn't lose a file that a spooler took and died before recording" {
+  set_time_limit(300s)
+  with_machine(() => {
+    stop(start_with_failed_job())
+    succeed("pause")
+    as_user(() => {
+      io.make_folders("spool/state/jobs/2")
+      io.save("spool/state/jobs/2/bo@new", "another")
+    })
+
+    expect admin("retry 99").exit_code == 1 and kept_folders() == "1 2"
+    simulate(() => { _ = admin("retry 1") })
+    if each(false, true) { _ = admin("retry 1") }
+    power_loss()
+    check_retry_and_new_file_are_printed()
+  })
+}
+
+test "whatever fails, a spooler that's taking a file and a retry lose neither document" {
+  set_time_limit(300s)
+  with_machine(() => {
+    stop(start_with_failed_job())
+    succeed("pause")
+    submit("bo@new", "another")
+    simulate(() => {
+      spooler = start_spooler()
+      _ = admin("retry 1")
+      spooler.signal(:term)
+      _ = spooler.wait_for_exit(1h)
+    })
+
+    check_retry_and_new_file_are_printed()
+  })
+}

@@ -3,6 +3,7 @@
 //     incoming/           where anyone may drop a file
 //     state/journal       every event
 //     state/jobs/ID/NAME  a job's file, moved out of its user's reach
+//     state/jobs/next/    a file that a crash left unrecorded, whose number a retry then took
 //     state/unrenamed/    marks the files in incoming/ that were written in place
 //     state/lock          held by the running spooler
 import file_details
@@ -21,6 +22,7 @@ pub fn Spool.unrenamed(self) -> Path { "{@top}/state/unrenamed" }
 pub fn Spool.mark_file(self, name: Str) -> Path { "{@unrenamed()}/{name}" }
 pub fn Spool.job_file(self, id: Int, name: Str) -> Path { "{@job_folder(id)}/{name}" }
 fn Spool.job_folder(self, id: Int) -> Path { "{@jobs()}/{id}" }
+fn Spool.unnumbered(self) -> Path { "{@jobs()}/next" }
 fn Spool.jobs(self) -> Path { "{@top}/state/jobs" }
 
 // Anyone may add a file, but can't list the folder or touch another's.
@@ -119,6 +121,18 @@ pub fn Spool.finish_taking(self, name: Str, id: Int) {
 pub fn Spool.taken_file(self, id: Int) -> Text? {
   if not io.exists(@job_folder(id)) { return none }
   copy io.list_names(@job_folder(id)).first()
+}
+
+// Frees the next number for a retry, if a spooler died before it could record the file that it had
+// taken for it. Only a spooler can record that file, since it knows the front ends.
+pub fn Spool.set_aside(self, id: Int) {
+  if @taken_file(id) is not none { io.rename(@job_folder(id), @unnumbered()) }
+  io.sync(@jobs())  // A retry that was killed may have moved it.
+}
+
+// Gives the next number to the file that was set aside, if there is one.
+pub fn Spool.bring_back(self, id: Int) {
+  if io.exists(@unnumbered()) { io.rename(@unnumbered(), @job_folder(id)) }
 }
 
 pub fn Spool.has_document(self, job: Job) -> Bool {
