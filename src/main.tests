@@ -1428,10 +1428,13 @@ test "whatever fails, no job starts after the failure that pauses the printer" {
       _ = spooler.wait_for_exit(1h)
     })
 
-    // This run has no limit, so it can't make up for a pause that was lost.
+    // A failure that never reached the disk is an interruption, and doesn't count.
+    power_loss()
     history = admin("history").stdout
     has_failed =
       ["exit code", "killed", "it took"].any(how => history.contains("bo@3   failed: {how}"))
+
+    // This run has no limit, so it can't make up for a pause that was lost.
     stop(start_spooler())
     if has_failed {
       expect sent_ids() == "1 3" and is_paused_after("3") and waiting_ids() == "2"
