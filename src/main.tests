@@ -1604,6 +1604,24 @@ fn check_retried_once(was_promised: Bool) {
   expect admin("history").stdout.contains("(retried as job 2)")
 }
 
+// Does just what each command begins with, which may build on what a killed one left unsynced.
+fn recover_and_die() {
+  as_user(() => {
+    _ = Spool.at("spool").recover() catch e { panic("{e}") }
+  })
+}
+
+test "whatever fails, a job whose cancel doesn't last keeps its file" {
+  set_time_limit(300s)
+  with_machine(() => {
+    leave_jobs_waiting()
+    simulate(() => { _ = admin("cancel 2") })
+    recover_and_die()
+    power_loss()
+    expect waiting_ids() == "3" or read_file("spool/state/jobs/2/ann@2") == "hello\n"
+  })
+}
+
 test "whatever fails, a job can still be retried, or its one new job has the whole document" {
   set_time_limit(300s)
   with_machine(() => {
@@ -1611,8 +1629,7 @@ test "whatever fails, a job can still be retried, or its one new job has the who
     succeed("pause")
     was_promised = simulate(() => admin("retry 1").exit_code == 0)
 
-    // The next command may build on what the first one left unsynced.
-    if each(false, true) { _ = admin("retry 99") }
+    if each(false, true) { recover_and_die() }
     power_loss()
     check_retried_once(was_promised)
   })

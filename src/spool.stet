@@ -165,17 +165,20 @@ pub fn Spool.discard(self, id: Int) {
 // Reads the journal, and discards or hands over the files that an earlier run didn't get to.
 pub fn Spool.recover(self) -> Journal {
   var present = Set.of(io.list_names(@jobs()))
+
+  // A record's writer may have been killed before it synced it, so that comes before any change.
   Journal.read(@journal(), (_, record) => {
     claim before Spool.discard(_, id) {
       record.event == :finished(id, :printed) or record.event == :cancelled(id)
     }
 
     if record.event is :finished(id, :printed) | :cancelled(id) and present.has("{id}") {
+      io.sync(@journal())
       @discard(id)
     }
 
     if record.event is :queued(job) and job.retry_of is some(old_id) and present.has("{old_id}") {
-      io.sync(@journal())  // Its writer may have been killed before it synced the record.
+      io.sync(@journal())
       @hand_over(job)
       present.add("{job.id}")
     }
