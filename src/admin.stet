@@ -1,5 +1,6 @@
 // The commands that change the queues. They work whether or not the spooler is running, since it
 // reads the journal before it starts each job.
+import io
 import ./fair_share { Weight }
 import ./jobs { Job }
 import ./journal { Journal }
@@ -30,12 +31,14 @@ pub fn cancel(folder: Spool, edit log: Journal, id: Int) {
     discarded == id and Journal.record returned some(:cancelled(id))
   }
 
-  _ = log.record(state => {
+  event = log.record(state => {
     if cancel_refusal(state, id) is some(refusal) { fail refusal }
     folder.hand_over(state.waiting[id])
     :cancelled(id)
   })
 
+  prove event == some(:cancelled(id))
+  prove log.queues.has_left(id)
   folder.discard(id)
 }
 
@@ -51,6 +54,9 @@ pub fn RetryRefusal.message(self) -> LogLine {
 }
 
 fn job_to_retry(state: Queues, id: Int) -> Job {
+  claim succeeds == state.retryable.has(id)
+  claim if succeeds { state.retryable.get(id) == result }
+
   if state.retryable.get(id) is some(job) { return job }
   if state.retried_as.get(id) is some(new_id) { fail RetryRefusal.already_retried(new_id) }
   if 1 <= id < state.next_id { fail RetryRefusal.not_failed }
@@ -59,6 +65,17 @@ fn job_to_retry(state: Queues, id: Int) -> Job {
 
 // Returns the new job's id.
 pub fn retry(folder: Spool, edit log: Journal, id: Int) -> Int {
+  // Success means that the new job is on the disk. Until then, the old one keeps its file.
+  claim if succeeds {
+    last Journal.record returned some(:queued(job)) and job.id == result and job.retry_of == id
+  }
+
+  claim before Spool.hand_over(_, job) { Journal.record returned some(:queued(job)) }
+
+  // Nothing is moved or recorded for a job that's refused.
+  claim before Spool.set_aside(_, _) { last Spool.has_document returned true }
+  claim before io.Appender.add(_, _) { last Spool.has_document returned true }
+
   _lock = folder.lock_numbers()
   event = log.record(state => {
     failed = job_to_retry(state, id)
@@ -79,9 +96,13 @@ pub fn set_weight(edit log: Journal, user: Str, weight: Weight) {
 }
 
 pub fn pause(edit log: Journal) {
+  claim if succeeds { log.queues.pause is not none and io.Appender.sync returned _ }
+
   _ = log.record(state => if state.pause is none { :paused(Clock.now()) } else { none })
 }
 
 pub fn resume(edit log: Journal) {
+  claim if succeeds { log.queues.pause is none and io.Appender.sync returned _ }
+
   _ = log.record(state => if state.pause is none { none } else { :resumed })
 }

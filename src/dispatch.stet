@@ -46,6 +46,9 @@ pub fn run(
     }
 
     invariant every Printer.send(_, _, sent) returned _ { log.queues.has_left(sent.id) }
+    invariant every Printer.send(_, _, sent) returned outcome {
+      record_outcome(_, sent, outcome) returned _
+    }
 
     new_job.watch(watch => {
       has_printed =
@@ -116,6 +119,9 @@ fn record_start(folder: Spool, edit log: Journal) -> Job? {
   claim if succeeds and result is some(job) { Journal.record returned some(:started(job.id)) }
   claim if succeeds { last Queues.next_job returned next and result == next }
 
+  // A retry has its file by then.
+  claim if succeeds and result is some(job) { Spool.hand_over(_, job) returned _ }
+
   // The choice is made after reading the cancels, weights and pauses that others have recorded.
   claim before Queues.next_job(_) { Journal.catch_up returned _ }
 
@@ -134,6 +140,13 @@ fn record_outcome(edit log: Journal, job: Job, outcome: Outcome, pause_after: Fa
       and recorded is :finished(id, ended) | :failed_and_paused(id, ended, _)
       and id == job.id
       and ended == outcome
+  }
+
+  // Any pause is part of that one record.
+  claim Journal.record.calls.size <= 1
+  claim if succeeds {
+    last Queues.ending(_, job.id, outcome, pause_after) returned chosen
+      and Journal.record returned some(chosen)
   }
 
   event = log.record(queues => queues.ending(job.id, outcome, pause_after, Clock.now()))

@@ -278,7 +278,8 @@ fn Intake.record_taken_files(edit self) {
 
   while @spool.taken_file(@journal.queues.next_id) is some(name) {
     event = @examine(@journal.queues.next_id, name)
-    _ = @journal.record(_ => event)
+    recorded = @journal.record(_ => event)
+    prove recorded == some(event)
     @new_job.wake_all()
   }
 }

@@ -69,6 +69,8 @@ pub fn Journal.record<E>(edit self, decide: fn(Queues) -> Event? fails E) -> Eve
     if (old @queues).has_left(id) { @queues.has_left(id) }
   }
 
+  claim if succeeds and result is some(:started(id) | :cancelled(id)) { @queues.has_left(id) }
+
   var log = io.open_appender(@path)
   @catch_up(log.file, (_, _) => {})
   log.cut_to(@end)

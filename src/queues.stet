@@ -29,6 +29,15 @@ pub type Queues {
 
   claim every share in @shares { is_oldest_first(share.queue.items()) }
 
+  // A job that can be retried is over, and one that has been retried can't be again.
+  claim every id, job in @retryable {
+    job.id == id and id < @next_id and not @waiting.has(id) and @printing?.id != id
+  }
+
+  claim every id, _ in @retried_as {
+    not @retryable.has(id) and id < @next_id and not @waiting.has(id) and @printing?.id != id
+  }
+
 pub data Pause { since: Moment, cause: Cause }
 pub type Cause = administrator | failures(ids: List<Int>)
 
@@ -96,6 +105,16 @@ pub fn Queues.next_job(self) -> Job? {
 
 // Returns the event that records this outcome for the job that's printing.
 pub fn Queues.ending(self, id: Int, outcome: Outcome, limit: FailureLimit?, now: Moment) -> Event {
+  claim if @is_printing(id) { @allows(result) }
+  claim result == :finished(id, outcome) or result == :failed_and_paused(id, outcome, now)
+
+  // It pauses just when this is at least the Nth failure in a row, and there's no pause yet.
+  claim (result is :failed_and_paused(_, _, _))
+    == (outcome is :exited(_) | :killed(_) | :timed_out
+      and @pause is none
+      and limit is some(most)
+      and @failures.size >= most - 1)
+
   is_at_limit = limit is some(count) and @failures.size + 1 >= count
   if is_at_limit and outcome.is_printer_failure() and @pause is none {
     :failed_and_paused(id, outcome, now)
@@ -179,6 +198,50 @@ pub fn Queues.apply(edit self, event: Event) {
       @pages_of(user)
         == if succeeds and event is :queued(_) and was_idle { 0 } else { (old self).pages_of(user) }
     }
+  }
+
+  // While the printer is paused no job starts, and the pause stays as it is until a resume.
+  claim if old @pause is some(pause) {
+    @pause == (if event is :resumed { none } else { pause }) and (fails or event is not :started(_))
+  }
+
+  claim if succeeds and old @pause is none {
+    match event {
+      :paused(since) => @pause == Pause { since, cause: :administrator }
+      :failed_and_paused(_, _, since) => @pause == Pause { since, cause: :failures(@failures) }
+      else => @pause is none
+    }
+  }
+
+  // The printer's failures are counted until a job prints or a pause ends.
+  claim if succeeds {
+    match event {
+      :finished(_, :printed) | :resumed => @failures.is_empty()
+      :finished(id, :exited(_) | :killed(_) | :timed_out) | :failed_and_paused(id, _, _) =>
+        @failures == old @failures + [id]
+      else => @failures == old @failures
+    }
+  }
+
+  // A job can be retried from when it ends without printing until it has been, and never again.
+  claim if succeeds and event is :finished(id, outcome) | :failed_and_paused(id, outcome, _) {
+    @retryable.get(id) == if outcome is :printed { none } else { old @printing }
+  }
+
+  claim every id, job in @retryable {
+    (old @retryable).get(id) == job or (old @printing == job and @printing is none)
+  }
+
+  claim every id, job in old @retryable { @retryable.get(id) == job or @retried_as.has(id) }
+  claim every id, new_id in old @retried_as { @retried_as.get(id) == new_id }
+
+  // The new job has the next number, and the same user, name and pages.
+  claim if succeeds and event is :queued(job) and job.retry_of is some(id) {
+    not (old @retried_as).has(id)
+      and @retried_as.get(id) == job.id
+      and job.id == old @next_id
+      and (old @retryable).get(id) is some(failed)
+      and (job.user, job.name, job.pages) == (failed.user, failed.name, failed.pages)
   }
 
   if not @allows(event) { fail Impossible {} }
