@@ -1724,3 +1724,37 @@ test "whatever fails, a spooler that's taking a file and a retry lose neither do
     check_retry_and_new_file_are_printed()
   })
 }
+
+test "a retry and another command at once act as if one came after the other" {
+  set_time_limit(120s)
+  with_machine(() => {
+    Exec.register_once("lp", jammed)
+    spooler = start_with_failed_job()
+    submit("bo@2")
+    stop(spooler)
+    other = each("retry 1", "retry 2", "cancel 3")
+    check_concurrent("-s spool retry 1", "-s spool {other}", reads: ["-s spool queues"])
+  })
+}
+
+// Written by the last version that had no pauses or retries.
+const earlier_journal = [
+  `a24acf13 {"time":"2027-01-07T14:53:07.280376Z","event":{"queued":{"id":1,"user":"ann","name":"ann@1","pages":1}}}`,
+  `154ecfb4 {"time":"2027-01-07T14:53:07.281377Z","event":{"started":1}}`,
+  `3bf072ec {"time":"2027-01-07T14:53:07.285511Z","event":{"finished":[1,{"exited":1}]}}`,
+  `c2e12236 {"time":"2027-01-07T14:53:07.586536Z","event":{"queued":{"id":2,"user":"ann","name":"ann@2","pages":1}}}`,
+  `a57dfbfe {"time":"2027-01-07T14:53:07.587200Z","event":{"started":2}}`,
+  `68ad8a97 {"time":"2027-01-07T14:53:07.591846Z","event":{"finished":[2,{"exited":1}]}}`,
+]
+
+test "jobs that failed under an earlier version count toward a pause, and can be retried" {
+  with_machine(() => {
+    stop(start_spooler())
+    write_file("spool/state/journal", earlier_journal.join("\n") + "\n")
+    write_file("spool/state/jobs/2/ann@2", "hello")
+    expect admin("retry 2") == CommandResult { stdout: queued_again(2, 3) }
+    Exec.register("lp", jammed)
+    _ = start_with("--pause-after 3")
+    expect sent() == "ann@2" and is_paused_after("1 2 3")
+  })
+}
