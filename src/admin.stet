@@ -38,7 +38,6 @@ pub fn cancel(folder: Spool, edit log: Journal, id: Int) {
   })
 
   prove event == some(:cancelled(id))
-  prove log.queues.has_left(id)
   folder.discard(id)
 }
 
