@@ -235,6 +235,14 @@ pub fn Queues.apply(edit self, event: Event) {
   claim every id, job in old @retryable { @retryable.get(id) == job or @retried_as.has(id) }
   claim every id, new_id in old @retried_as { @retried_as.get(id) == new_id }
 
+  claim every id, _ in @retried_as {
+    (old @retried_as).has(id) or (event is :queued(job) and job.retry_of == id)
+  }
+
+  claim every id, job in old @retryable {
+    if event == :queued(Job { ..job, id: old @next_id, retry_of: id }) { succeeds }
+  }
+
   // The new job has the next number, and the same user, name and pages.
   claim if succeeds and event is :queued(job) and job.retry_of is some(id) {
     not (old @retried_as).has(id)
