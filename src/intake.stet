@@ -77,8 +77,14 @@ fn Intake.serve(edit self) {
 
 fn Intake.finish_earlier_run(edit self) {
   _lock = @reserve_number()
+
+  // This comes first too, since the folder is occupied if the disk has lost a retry's record.
+  @finish_taken_file()
+  if @spool.bring_back(@journal.queues.next_id) { @finish_taken_file() }
+}
+
+fn Intake.finish_taken_file(edit self) {
   id = @journal.queues.next_id
-  @spool.bring_back(id)
   if @spool.taken_file(id) is some(name) { @spool.finish_taking(name, id) }
   @record_taken_files()
 }

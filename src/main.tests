@@ -1685,6 +1685,10 @@ fn check_retry_and_new_file_are_printed() {
   expect waiting_ids() == "2 3" and kept_folders() == "2 3"
   expect read_file("spool/state/jobs/{retried}/ann@1") == "the whole document"
   expect read_file("spool/state/jobs/{5 - retried}/bo@new") == "another"
+  check_both_are_printed()
+}
+
+fn check_both_are_printed() {
   succeed("resume")
   wait(print_time * 3)
   expect sent() == "ann@1 ann@1 bo@new" and kept_folders() == ""
@@ -1702,9 +1706,33 @@ test "whatever fails, a retry doesn't lose a file that a spooler took and died b
 
     expect admin("retry 99").exit_code == 1 and kept_folders() == "1 2"
     simulate(() => { _ = admin("retry 1") })
+    has_record = read_file("spool/state/journal")?.contains("retry_of") == true
+    has_cut_failed = has_record and Disk.truncate_and_reopen.calls.size > 0
     if each(false, true) { _ = admin("retry 1") }
     power_loss()
+
+    // If a failed sync can't be cut off either, later syncs claim to save a record that's lost. No
+    // program can tell. The old job's file may then be queued as a new one, but is still printed.
+    if has_cut_failed {
+      _ = admin("retry 1")
+      _ = start_spooler()
+      return check_both_are_printed()
+    }
+
     check_retry_and_new_file_are_printed()
+  })
+}
+
+// A record can be lost like this if its sync fails, and then so does cutting it off.
+test "if the disk loses a retry's record, its file and the one set aside are both still printed" {
+  with_machine(() => {
+    stop(start_with_failed_job())
+    write_file("spool/state/jobs/2/bo@new", "another")
+    before = read_file("spool/state/journal") else panic("it has job 1")
+    expect admin("retry 1").exit_code == 0
+    write_file("spool/state/journal", before)
+    _ = start_spooler()
+    check_both_are_printed()
   })
 }
 

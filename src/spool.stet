@@ -130,9 +130,11 @@ pub fn Spool.set_aside(self, id: Int) {
   io.sync(@jobs())  // A retry that was killed may have moved it.
 }
 
-// Gives the next number to the file that was set aside, if there is one.
-pub fn Spool.bring_back(self, id: Int) {
-  if io.exists(@unnumbered()) { io.rename(@unnumbered(), @job_folder(id)) }
+// Gives the next number to the file that was set aside, and returns whether there was one.
+pub fn Spool.bring_back(self, id: Int) -> Bool {
+  if not io.exists(@unnumbered()) { return false }
+  io.rename(@unnumbered(), @job_folder(id))
+  true
 }
 
 pub fn Spool.has_document(self, job: Job) -> Bool {
