@@ -1,11 +1,12 @@
 # Notes
 
 ## Open questions
-None.
+- Should every copy count in the turns? The ticket for copies doesn't say. They do, since otherwise a name with `.999c` would get 999 times its user's share, against rule 2.
+- Should a user's total of PAGES in `queues` include copies? The ticket only settles a job's PAGES. The total is still the sum of those, so it leaves copies out.
 
 ## Rules that must always hold
 1. My file isn't taken while it has a temporary name, or while I'm still writing it, within the limits in README.md.
-2. The printer is shared by weight. Nobody's batch shuts me out, and no turn goes to someone who has nothing queued.
+2. The printer is shared by weight, counting the pages of every copy. Nobody's batch shuts me out, and no turn goes to someone who has nothing queued.
 3. A job that was cancelled is never sent to the printer.
 4. No job is sent twice, even after a crash or a power cut, on a disk that keeps what it has synced.
 5. Jobs are sent one at a time, and each one's outcome is recorded before the next starts.
@@ -14,6 +15,7 @@ None.
 8. A complete file that I rename into place while the spooler is watching is taken, whatever had that name before.
 9. While the printer is paused, no job starts, and no waiting job is lost. No crash lets a job start between a recorded failure and the pause that it sets off.
 10. A job is retried at most once, even by two commands at once. After a crash or a power cut, either it can still be retried or its one new job exists, with the whole document.
+11. The printer command is told the number of copies that my job was taken with, even after a restart or a retry.
 
 ## Other rules
 - A name that begins with a dot is temporary too.
@@ -27,10 +29,13 @@ None.
 - An owner who isn't in /etc/passwd goes by their number.
 - Files are taken one at a time, so a user can delay everyone's new jobs: by about 5 s with 1 GB of text, or 10 s with 5,000 files that are left open.
 - A page of text is 66 lines of 80 columns, or ends at a form feed.
-- Weights and page counts are from 1 to 1,000,000,000. A user's weight is 1 until it's set, and a change counts from the next turn.
+- Weights and the page counts of one copy are from 1 to 1,000,000,000. A user's weight is 1 until it's set, and a change counts from the next turn.
+- A file with a wrong number of copies is only rejected for that if there's no other reason. Only the first number in its name counts, even if it's wrong and a later one isn't.
+- A page count is looked for in a front end's whole file name, though a number of copies is only looked for after `ann@`.
+- A job that a version without copies recorded has one copy, whatever its name, and so has its retry. A file that such a version moved but died before recording isn't a job yet, so it gets the copies that its name asks for.
 - A lower weight counts against the pages already sent in the current round. Someone who printed 90 pages at weight 100 and is put back to 1 waits for 90 pages of each other user's.
 - In a tie, the turn goes to the user whom the spooler has known longest.
-- A job that fails still costs its pages. One that's cancelled costs nothing, and its file is removed.
+- A job that fails still costs its pages, for every copy. One that's cancelled costs nothing, and its file is removed.
 - A job that's printing can't be cancelled. `cancel` goes on with the other jobs that it was given, and exits with 1.
 - A job that was printing when the spooler died is recorded as interrupted by the next run, and isn't sent again. Until then it's listed as printing, and can't be retried. That goes too for one whose command had just failed, so it doesn't count toward a pause.
 - A job lasts until every process that its command started has ended. If the helper process that tracks them, stet-exec, is killed with SIGKILL, the job fails and what's left of it can overlap the next.
