@@ -5,8 +5,10 @@
 
 // The limit is far beyond any printer, and keeps the products below within an Int.
 pub const max_pages = 1_000_000_000
+const max_copies = 999
 
 pub type Pages = Int where 1 <= it <= max_pages
+pub type Copies = Int where 1 <= it <= max_copies
 pub type Weight = Int where 1 <= it <= max_pages
 
 pub data Share {

@@ -1,12 +1,13 @@
 // Jobs, and the things that happen to them.
 import json { Json }
-import ./fair_share { Pages, Weight }
+import ./fair_share { Copies, Pages, Weight }
 
 pub data Job {
   id: Int,
   user: Text,
-  name: Text,  // the name that its file had in the spool folder
-  pages: Pages,
+  name: Text,             // the name that its file had in the spool folder
+  pages: Pages,           // of one copy
+  copies: Copies = 1,     // Earlier versions' records have none, and their names aren't read again.
   retry_of: Int? = none,  // the job whose file it took over
 }
 

@@ -1,6 +1,7 @@
 import clock { FakeRandom }
 import system { FakeDisk }
 import tasks
+import ./fair_share { Copies }
 import ./jobs { Job }
 
 fn disk_with_journal() -> FakeDisk {
@@ -11,8 +12,8 @@ fn disk_with_journal() -> FakeDisk {
 
 with Fs, Disk, FileInfo, FileControl = disk_with_journal(), Random = FakeRandom.new()
 
-fn Journal.submit(edit self, name: Str = "doc") {
-  _ = @record(queues => :queued(Job { id: queues.next_id, user: "ann", name, pages: 1 }))
+fn Journal.submit(edit self, name: Str = "doc", copies: Copies = 1) {
+  _ = @record(queues => :queued(Job { id: queues.next_id, user: "ann", name, pages: 1, copies }))
 }
 
 fn journal_of(count: Int) -> Journal {
@@ -23,11 +24,15 @@ fn journal_of(count: Int) -> Journal {
 
 fn saved_ids() -> List<Int> { Journal.open("journal").queues.waiting.keys() }
 
-test "a job reads back after a power cut, whatever its name" (name: Text) {
+test "a job reads back after a power cut, whatever its name and copies" (
+  name: Text,
+  copies: Copies,
+) {
   var journal = journal_of(0)
-  journal.submit(name)
+  journal.submit(name, copies)
   Disk.restart(0)
-  expect Journal.open("journal").queues.waiting[1].name == name
+  saved = Journal.open("journal").queues
+  expect saved.waiting[1].name == name and saved.waiting[1].copies == copies
 }
 
 test "writers see each other's events, even when they write at once" {

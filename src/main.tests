@@ -822,12 +822,14 @@ test "a second spooler refuses to start" {
   })
 }
 
-// The names of the jobs that the printer command has been started for, in order.
-fn sent() -> Text {
-  names =
-    Exec.start_settings.flat_map(start => start.env.filter(entry => entry.name == "SPOOL_NAME"))
-  names.map(entry => copy entry.value).join(" ")
+// The variable's value at each start of the printer command, in order.
+fn sent_values(variable: Str) -> Text {
+  entries = Exec.start_settings.flat_map(start => start.env.filter(entry => entry.name == variable))
+  entries.map(entry => copy entry.value).join(" ")
 }
+
+// The names of the jobs that the printer command has been started for, in order.
+fn sent() -> Text { sent_values("SPOOL_NAME") }
 
 test "a batch doesn't hold up someone who comes later" {
   with_machine(() => {
@@ -1332,10 +1334,7 @@ fn is_paused_after(ids: Str) -> Bool {
 }
 
 // The numbers of the jobs that the printer command has been started for, in order.
-fn sent_ids() -> Text {
-  ids = Exec.start_settings.flat_map(start => start.env.filter(entry => entry.name == "SPOOL_JOB"))
-  ids.map(entry => copy entry.value).join(" ")
-}
+fn sent_ids() -> Text { sent_values("SPOOL_JOB") }
 
 fn waiting_ids() -> Text {
   rows =
@@ -1784,5 +1783,29 @@ test "jobs that failed under an earlier version count toward a pause, and can be
     Exec.register("lp", jammed)
     _ = start_with("--pause-after 3")
     expect sent() == "ann@2" and is_paused_after("1 2 3")
+  })
+}
+
+fn sent_copies() -> Text { sent_values("SPOOL_COPIES") }
+
+// Written by the last version that had no copies.
+const journal_without_copies = [
+  `96bdec82 {"time":"2027-01-07T16:01:21.604468Z","event":{"queued":{"id":1,"user":"ann","name":"ann@a.30c.txt","pages":1}}}`,
+  `765cdfd5 {"time":"2027-01-07T16:01:21.604754Z","event":{"started":1}}`,
+  `8dc53f35 {"time":"2027-01-07T16:01:21.606752Z","event":{"failed_and_paused":[1,{"exited":1},"2027-01-07T16:01:21.606751Z"]}}`,
+  `e74a7e31 {"time":"2027-01-07T16:01:22.607350Z","event":{"queued":{"id":2,"user":"ann","name":"ann@b.0c.txt","pages":1}}}`,
+  `0f15874d {"time":"2027-01-07T16:01:23.636320Z","event":"resumed"}`,
+]
+
+test "a job that an earlier version took has one copy whatever its name, and so has its retry" {
+  with_machine(() => {
+    stop(start_spooler())
+    write_file("spool/state/journal", journal_without_copies.join("\n") + "\n")
+    write_file("spool/state/jobs/1/ann@a.30c.txt", "hello\n")
+    write_file("spool/state/jobs/2/ann@b.0c.txt", "hello\n")
+    _ = start_spooler()
+    expect admin("retry 1") == CommandResult { stdout: queued_again(1, 3) }
+    wait(print_time)
+    expect sent_ids() == "2 3" and sent_copies() == "1 1"
   })
 }

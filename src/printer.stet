@@ -45,6 +45,7 @@ pub fn Printer.send(self, folder: Spool, job: Job) -> Outcome {
       exec.Variable { name: "SPOOL_USER", value: job.user },
       exec.Variable { name: "SPOOL_NAME", value: job.name },
       exec.Variable { name: "SPOOL_PAGES", value: "{job.pages}" },
+      exec.Variable { name: "SPOOL_COPIES", value: "{job.copies}" },
     ],
   }
 

@@ -243,13 +243,14 @@ pub fn Queues.apply(edit self, event: Event) {
     if event == :queued(Job { ..job, id: old @next_id, retry_of: id }) { succeeds }
   }
 
-  // The new job has the next number, and the same user, name and pages.
+  // The new job has the next number, and the same user, name, pages and copies.
   claim if succeeds and event is :queued(job) and job.retry_of is some(id) {
     not (old @retried_as).has(id)
       and @retried_as.get(id) == job.id
       and job.id == old @next_id
       and (old @retryable).get(id) is some(failed)
       and (job.user, job.name, job.pages) == (failed.user, failed.name, failed.pages)
+      and job.copies == failed.copies
   }
 
   if not @allows(event) { fail Impossible {} }

@@ -1,8 +1,8 @@
-import ./fair_share { Pages }
+import ./fair_share { Copies, Pages }
 
-fn Queues.submit(edit self, user: Str, pages: Pages = 1, count: Int = 1) {
+fn Queues.submit(edit self, user: Str, pages: Pages = 1, count: Int = 1, copies: Copies = 1) {
   for _ in 0..count {
-    @apply(:queued(Job { id: @next_id, user, name: "doc", pages }))
+    @apply(:queued(Job { id: @next_id, user, name: "doc", pages, copies }))
   }
 }
 
@@ -86,14 +86,15 @@ fn Queues.end_next(edit self, outcome: Outcome) -> Job {
 
 test "a job that didn't print can be retried once, as it was, at the back of its user's queue" {
   var queues = Queues.new()
-  queues.submit("a", pages: 3)
+  queues.submit("a", pages: 3, copies: 4)
   queues.submit("a")
   failed = queues.end_next(
     each(Outcome.exited(1), :killed(9), :timed_out, :unreadable(""), :start_failed(""), :unknown)
   )
 
   again = failed.retry_as(3)
-  expect again == Job { id: 3, user: "a", name: "doc", pages: 3, retry_of: 1 }
+  expect again == Job { id: 3, user: "a", name: "doc", pages: 3, copies: 4, retry_of: 1 }
+  expect queues.apply(:queued(Job { ..again, copies: 1 })) fails Impossible {}
   for wrong in [Job { ..again, pages: 1 }, Job { ..again, user: "b" }, failed.retry_as(1)] {
     expect queues.apply(:queued(wrong)) fails Impossible {}
   }
