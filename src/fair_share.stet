@@ -3,12 +3,13 @@
 // A round gives each user as many pages as their weight, so `pages_sent / weight` is how many
 // rounds a user has had. The turn goes to whoever has had the fewest.
 
-// The limit is far beyond any printer, and keeps the products below within an Int.
+// The limit is far beyond any printer. With copies, a count times a weight needs an i128.
 pub const max_pages = 1_000_000_000
 const max_copies = 999
 
 pub type Pages = Int where 1 <= it <= max_pages
 pub type Copies = Int where 1 <= it <= max_copies
+pub type TotalPages = Int where 1 <= it <= max_pages * max_copies  // of all of a job's copies
 pub type Weight = Int where 1 <= it <= max_pages
 
 pub data Share {
@@ -21,7 +22,7 @@ pub data Share {
 }
 
 // A turn leaves its user with less than a round, plus one job.
-pub type PagesSent = Int where 0 <= it < 2 * max_pages
+pub type PagesSent = Int where 0 <= it < max_pages + max_pages * max_copies
 
 // Returns the position of the user whose turn it is. In a tie, that's the first of them.
 pub fn next_user(shares: [Share]) -> Size? {
@@ -55,12 +56,12 @@ pub fn next_user(shares: [Share]) -> Size? {
 }
 
 fn Share.is_behind(self, other: Share) -> Bool {
-  @pages_sent * other.weight < other.pages_sent * @weight
+  i128(@pages_sent) * other.weight < i128(other.pages_sent) * @weight
 }
 
 // Charges a job to the user whose turn it is. Everyone who is waiting has had at least as many
 // whole rounds as that user, so those rounds are over, and are taken off every count.
-pub fn take_turn(edit shares: [Share], chosen: Size, pages: Pages) {
+pub fn take_turn(edit shares: [Share], chosen: Size, pages: TotalPages) {
   require chosen < shares.size
   claim never panics
 
@@ -87,7 +88,7 @@ pub fn take_turn(edit shares: [Share], chosen: Size, pages: Pages) {
 
   rounds = shares[chosen].pages_sent / shares[chosen].weight
   for edit share in shares {
-    share.pages_sent = max(share.pages_sent - rounds * share.weight, 0)
+    share.pages_sent = Int(max(share.pages_sent - i128(rounds) * share.weight, 0))
   }
 
   shares[chosen].pages_sent += pages

@@ -5,7 +5,8 @@
 import ./jobs { Event, Job }
 import ./queues { Queues }
 
-// The pages that two users were sent. `rival_last_job` is the part that was the rival's last job.
+// The pages that two users were sent, counting every copy. `rival_last_job` is the part that was
+// the rival's last job.
 pub data Totals { user: Int = 0, rival: Int = 0, rival_last_job: Int = 0 }
 
 // Plays the events for as long as `user` has a job waiting and these two weights stay the same.
@@ -41,10 +42,11 @@ pub fn play(take queues: Queues, events: [Event], user: Str, rival: Str) -> Tota
     }
 
     job = start_next(edit queues, user, rival) else continue
-    if job.user == user { sent.user += job.pages }
+    pages = job.pages * job.copies
+    if job.user == user { sent.user += pages }
     if job.user == rival {
-      sent.rival += job.pages
-      sent.rival_last_job = job.pages
+      sent.rival += pages
+      sent.rival_last_job = pages
     }
   }
 
@@ -67,8 +69,8 @@ fn start_next(edit queues: Queues, user: Str, rival: Str) -> Job? {
 
   // A turn that goes to someone else can't be used to hide the rival's lead.
   claim if result is some(job) {
-    gained = if job.user == rival { job.pages * queues.weight_of(user) } else { 0 }
-    lost = if job.user == user { job.pages * queues.weight_of(rival) } else { 0 }
+    gained = if job.user == rival { job.pages * job.copies * queues.weight_of(user) } else { 0 }
+    lost = if job.user == user { job.pages * job.copies * queues.weight_of(rival) } else { 0 }
     lead(queues, user, rival) >= lead(old queues, user, rival) + gained - lost
   }
 
@@ -81,8 +83,8 @@ fn start_next(edit queues: Queues, user: Str, rival: Str) -> Job? {
   spec (pages, weight) = (before.pages_of(job.user), before.weight_of(job.user))
   spec rounds = pages / weight
   spec (user_weight, rival_weight) = (before.weight_of(user), before.weight_of(rival))
-  spec user_charge = if job.user == user { job.pages } else { 0 }
-  spec rival_charge = if job.user == rival { job.pages } else { 0 }
+  spec user_charge = if job.user == user { job.pages * job.copies } else { 0 }
+  spec rival_charge = if job.user == rival { job.pages * job.copies } else { 0 }
   proof has_had_those_rounds(pages, weight, before.pages_of(user), user_weight)
   prove queues.weight_of(user) == user_weight and queues.weight_of(rival) == rival_weight
   prove queues.pages_of(user) == before.pages_of(user) - rounds * user_weight + user_charge

@@ -1,6 +1,6 @@
 // Jobs, and the things that happen to them.
 import json { Json }
-import ./fair_share { Copies, Pages, Weight }
+import ./fair_share { Copies, Pages, TotalPages, Weight }
 
 pub data Job {
   id: Int,
@@ -10,6 +10,9 @@ pub data Job {
   copies: Copies = 1,     // Earlier versions' records have none, and their names aren't read again.
   retry_of: Int? = none,  // the job whose file it took over
 }
+
+// What the job costs its user in the turns.
+pub fn Job.total_pages(self) -> TotalPages { @pages * @copies }
 
 pub fn Job.retry_as(self, id: Int) -> Job { Job { ..self, id, retry_of: @id } }
 

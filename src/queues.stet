@@ -181,13 +181,13 @@ pub fn Queues.apply(edit self, event: Event) {
       }
   }
 
-  // A start ends the rounds that its user has had, for everyone, and charges that user for the job.
+  // A start ends the rounds that its user has had, for everyone, and charges them for every copy.
   claim if succeeds and event is :started(_) and @printing is some(job) {
     rounds = (old self).pages_of(job.user) / @weight_of(job.user)
     every user: Text {
       @pages_of(user)
         == max((old self).pages_of(user) - rounds * @weight_of(user), 0)
-          + if user == job.user { job.pages } else { 0 }
+          + if user == job.user { job.pages * job.copies } else { 0 }
     }
   }
 
@@ -274,7 +274,7 @@ pub fn Queues.apply(edit self, event: Event) {
     :started(id) => {
       job = @waiting.swap_remove(id) else panic("only a waiting job may start")
       position = dequeue(edit @shares, job)
-      fair_share.take_turn(edit @shares, position, job.pages)
+      fair_share.take_turn(edit @shares, position, job.total_pages())
       @printing = job
     }
     :finished(_, outcome) => @finish(outcome)

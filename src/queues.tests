@@ -44,6 +44,25 @@ test "a long job is paid for while others wait, and forgotten once the printer i
   expect queues.print() == "a8 b6 a9 b7"
 }
 
+test "every copy is paid for, even if the job fails, and again for its retry" {
+  var queues = Queues.new()
+  queues.submit("a", pages: 2, copies: 2)
+  queues.submit("a")
+  queues.submit("b", count: 10)
+  failed = queues.end_next(:exited(1))
+  queues.apply(:queued(failed.retry_as(13)))
+  queues.submit("a")
+  expect queues.print() == "b3 b4 b5 b6 a2 b7 a13 b8 b9 b10 b11 a14 b12"
+}
+
+test "the most copies of the longest job fit, beside the largest weight" {
+  var queues = Queues.new()
+  queues.submit("a", pages: 1_000_000_000, count: 3, copies: 999)
+  queues.apply(:weight_set("b", 1_000_000_000))
+  queues.submit("b", pages: 1_000_000_000, count: 2, copies: 999)
+  expect queues.print() == "a1 b4 b5 a2 a3"
+}
+
 test "a cancelled job is skipped and costs nothing" {
   var queues = Queues.new()
   queues.submit("a", pages: 50)
@@ -171,13 +190,13 @@ fn Model.start(edit self) -> Job? {
   }
 
   job = @jobs.remove(try @jobs.find_where(queued => queued.user == chosen.name))
-  @users[at].pages += job.pages
+  for _ in 0..job.copies { @users[at].pages += job.pages }
   @is_printing = true
   job
 }
 
 type Change =
-  | batch(User, pages: Small, count: Small)
+  | batch(User, pages: Small, copies: Small, count: Small)
   | cancel(nth: Small)
   | leave(User)  // All of the user's jobs are cancelled.
   | weigh(User, Small)
@@ -193,7 +212,7 @@ fn run_changes(changes: [Change], report: fn(Queues, Event)) {
   var queues = Queues.new()
   for change in changes {
     repeats = match change {
-      :batch(_, _, count) => count
+      :batch(_, _, _, count) => count
       :leave(_) => queues.waiting.size
       :turns(count) => 2 * count - 1  // This may leave a job printing.
       :cancel(_) | :weigh(_, _) | :retry(_) | :finish | :jam | :pause | :resume => 1
@@ -210,7 +229,8 @@ fn run_changes(changes: [Change], report: fn(Queues, Event)) {
 fn Queues.event_for(self, change: Change) -> Event? {
   ids = @waiting.keys().sorted()
   match change {
-    :batch(user, pages, _) => :queued(Job { id: @next_id, user: user.name, name: "doc", pages })
+    :batch(user, pages, copies, _) =>
+      :queued(Job { id: @next_id, user: user.name, name: "doc", pages, copies })
     :cancel(nth) => :cancelled(try ids.get(nth - 1))
     :leave(user) => :cancelled(try ids.last_where(id => @waiting[id].user == user.name))
     :weigh(user, weight) => :weight_set(user.name, weight)
@@ -274,11 +294,11 @@ test "nobody waits for more than a round and a job's worth of a rival's share" (
         if user == job.user { continue }
         edit pages = passed_by.get_or_insert((user, job.user), 0)
         expect pages * (weights.get(user) else 1) <= (owed.get(user) else 0) * weight
-        pages += job.pages
+        pages += job.pages * job.copies
       }
 
       passed_by.retain((pair, _) => pair.0 != job.user)
-      owed[job.user] = weight - 1 + job.pages
+      owed[job.user] = weight - 1 + job.pages * job.copies
     }
   })
 }
