@@ -297,21 +297,26 @@ fn Intake.examine(self, id: Int, name: Str) -> Event {
     (result is :queued(job)
         and job.id == id
         and job.name == name
-        and Intake.check_document(_, id, name) returned job.pages)
+        and Intake.check_document(_, id, name) returned job.pages
+        and pages.copies returned job.copies)
       or (result is :rejected(file)
         and file.id == id
         and file.name == name
-        and Intake.check_document failed)
+        and (Intake.check_document failed or pages.copies failed))
   }
 
   path = @spool.job_file(id, name)
   details = file_details.metadata(path, follow: false) else fail io.error(path, :missing)
-  user = @front_ends.user_for(details.user, name)
+  (user, own_name) = @front_ends.user_and_name(details.user, name)
   page_count = @check_document(id, name, details) catch Unfit { reason } {
     return :rejected(Rejection { id, user, name, reason })
   }
 
-  :queued(Job { id, user, name, pages: page_count })
+  copies = pages.copies(own_name) catch problem {
+    return :rejected(Rejection { id, user, name, reason: problem.message })
+  }
+
+  :queued(Job { id, user, name, pages: page_count, copies })
 }
 
 type Unfit { reason: Text }

@@ -1788,6 +1788,128 @@ test "jobs that failed under an earlier version count toward a pause, and can be
 
 fn sent_copies() -> Text { sent_values("SPOOL_COPIES") }
 
+test "a job of several copies is sent once, and is listed with the pages of one" {
+  with_machine(() => {
+    _ = start_spooler()
+    submit("handout.30c.txt", "line\n".repeat(67), owner: ann)
+    wait(print_time * 2)
+    expect sent() == "handout.30c.txt" and sent_copies() == "30"
+    expect sent_values("SPOOL_PAGES") == "2"
+    expect admin("history").stdout == """
+      JOB  USER  PAGES  ENDED                 NAME             OUTCOME
+        1  ann       2  2027-03-01T09:01:01Z  handout.30c.txt  printed
+
+      """
+  })
+}
+
+// Submits each as ann, and waits for all of them to be printed.
+fn print_files(names: [Str], contents: Str = "hello\n") {
+  for name in names { submit(name, contents, owner: ann) }
+  wait(print_time * names.size)
+}
+
+test "a name can give its pages and its copies in either order" {
+  with_machine(() => {
+    _ = start_spooler()
+    print_files(["slides.12p.3c.pdf", "notes.3c.12p.pdf"], "%PDF")
+    expect sent_copies() == "3 3" and sent_values("SPOOL_PAGES") == "12 12"
+  })
+}
+
+test "a name without a number of copies asks for one" {
+  with_machine(() => {
+    _ = start_spooler()
+    print_files(["a.txt", "30c.txt", "a.30C.txt", "main.c", "a.+3c.txt", "a.1c.txt"])
+    expect sent_copies() == "1 1 1 1 1 1"
+  })
+}
+
+test "the first number of copies is sent, without leading zeros" {
+  with_machine(() => {
+    _ = start_spooler()
+    print_files(["a.007c.txt", "a.2c.5c.txt", "a.999c"])
+    expect sent_copies() == "7 2 999"
+  })
+}
+
+test "the user that a front end names isn't taken for a number of copies" {
+  with_machine(() => {
+    Exec.register("lp", Script {})
+    _ = start_spooler()
+    for name in ["j.5c@letter", "j.5c.x@letter", "j.0c.x@letter.2c", "bo@30c.txt"] {
+      submit(name, owner: 33)
+    }
+
+    submit("j.5c.x@letter", owner: ann)
+    expect sent_values("SPOOL_USER") == "j.5c j.5c.x j.0c.x bo ann"
+    expect sent_copies() == "1 1 2 1 5"
+  })
+}
+
+test "a wrong number of copies is rejected, unless there's another reason" {
+  with_machine(() => {
+    _ = start_spooler()
+    print_files(["a.0c.txt", "a.1000c.txt", "a.99999999999999999999c.txt"])
+    print_files(["b.0c.txt"], "")
+    print_files(["c.3c.pdf", "c.0c.pdf", "d.0c.0p.pdf"], "%PDF")
+    history = admin("history").stdout
+    reasons = history.lines().filter_map(row => copy row.cut_text("rejected: ").1)
+    bad_copies = "its number of copies isn't from 1 to 999"
+    not_text = "it isn't plain text, so its name needs a page count, as in thesis.12p.pdf"
+    bad_pages = "its page count isn't from 1 to 1,000,000,000"
+    expect reasons
+      == [bad_copies, bad_copies, bad_copies, "it's empty", not_text, not_text, bad_pages]
+    expect sent() == ""
+  })
+}
+
+test "a job keeps its copies across a restart, and so does its retry" {
+  with_machine(() => {
+    Exec.register_once("lp", jammed)
+    first = start_spooler()
+    succeed("pause")
+    submit("a.4c.txt", owner: ann)
+    expect admin("queues").stdout.ends_with("""
+      USER  WEIGHT  JOBS  PAGES
+      ann        1     1      1
+
+      JOB  USER  PAGES  STATE    NAME
+        1  ann       1  waiting  a.4c.txt
+
+      """)
+
+    end(first, each(Ending.all))
+    _ = start_spooler()
+    succeed("resume")
+    wait(2s)
+    expect admin("retry 1") == CommandResult { stdout: queued_again(1, 2) }
+    wait(2s)
+    expect sent_ids() == "1 2" and sent_copies() == "4 4"
+  })
+}
+
+test "a job keeps its copies if the next run has other front ends" {
+  with_machine(() => {
+    first = start_spooler()
+    succeed("pause")
+    submit("j.5c.x@letter.2c", owner: 33)
+    stop(first)
+    succeed("resume")
+    _ = start_with("")
+    expect sent_copies() == "2"
+  })
+}
+
+test "copies don't get anyone more than their share" {
+  with_machine(() => {
+    _ = start_spooler()
+    for name in ["ann@1.3c", "ann@2.3c", "bo@1", "bo@2", "bo@3", "bo@4"] { submit(name) }
+    wait(print_time * 6)
+    expect sent() == "ann@1.3c bo@1 bo@2 bo@3 ann@2.3c bo@4"
+  })
+}
+
 // Written by the last version that had no copies.
 const journal_without_copies = [
   `96bdec82 {"time":"2027-01-07T16:01:21.604468Z","event":{"queued":{"id":1,"user":"ann","name":"ann@a.30c.txt","pages":1}}}`,

@@ -1,6 +1,6 @@
-// Works out how many pages a job has.
+// Works out how many pages a job has, and how many copies it asks for.
 import io
-import ./fair_share { Pages }
+import ./fair_share { Copies, Pages }
 
 // The traditional page of a line printer.
 const lines_per_page = 66
@@ -11,6 +11,7 @@ pub table Problem | message: Str {
   empty           | "it's empty"
   not_text        | "it isn't plain text, so its name needs a page count, as in thesis.12p.pdf"
   out_of_range    | "its page count isn't from 1 to 1,000,000,000"
+  bad_copies      | "its number of copies isn't from 1 to 999"
 }
 
 // Returns the count that the name gives, or else counts the document as plain text.
@@ -31,12 +32,24 @@ pub fn count(name: Str, document: io.File) -> Pages {
 
 // Finds the 12 in thesis.12p.pdf.
 fn declared_count(name: Str) -> Pages? {
+  digits = try digits_before("p", name)
+  number = digits.to_int() else fail Problem.out_of_range
+  Pages.of(number) else fail Problem.out_of_range
+}
+
+// Finds the 30 in handout.30c.txt.
+pub fn copies(name: Str) -> Copies {
+  digits = digits_before("c", name) else return 1
+  number = digits.to_int() else fail Problem.bad_copies
+  Copies.of(number) else fail Problem.bad_copies
+}
+
+// Looks for the first part of the name that follows a dot, and is just digits and this letter.
+fn digits_before(letter: Str, name: Str) -> Text? {
   (_, some(suffixes)) = name.cut('.') else return none
   for suffix in suffixes.split('.') {
-    digits = suffix.strip_suffix("p") else continue
-    if digits.is_empty() or not digits.bytes.all(byte => byte.is_digit()) { continue }
-    number = digits.to_int() else fail Problem.out_of_range
-    return Pages.of(number) else fail Problem.out_of_range
+    digits = suffix.strip_suffix(letter) else continue
+    if not digits.is_empty() and digits.bytes.all(byte => byte.is_digit()) { return copy digits }
   }
 
   none

@@ -42,3 +42,19 @@ test "other formats need a count" {
 }
 
 test "an empty file has no pages" { expect pages_in("", each("a", "a.3p")) fails Problem.empty }
+
+test "every number of copies from 1 to 999 can be asked for" {
+  for number in 1..=999 {
+    expect copies("a.{number}c.txt") == number and copies("a.{number.zero_pad(30)}c") == number
+  }
+}
+
+test "only digits and a c, between a dot and the next or the end, ask for copies" {
+  expect copies(each("", "a.", "a..c", "a.-3c", "a. 3c", "a.3cc", "a.3c4", "a.3p3c", "a.٣c")) == 1
+  expect copies(each(".3c", "a..3c.", "a.c.3c", "5c.x5c.3c")) == 3
+}
+
+test "the first number of copies decides, even if it's out of range" {
+  expect copies("a.5c.0c") == 5
+  expect copies(each("a.0c.5c", "a.000c", "a.1000c.5c")) fails Problem.bad_copies
+}
