@@ -1889,6 +1889,31 @@ test "a job keeps its copies across a restart, and so does its retry" {
   })
 }
 
+test "whatever fails, a job and its retry are only sent with the copies that were asked for" {
+  set_time_limit(300s)
+  with_machine(() => {
+    stop(start_spooler())
+    Exec.register("lp", jammed)
+    submit("a.4c.txt", owner: ann)
+    simulate(() => {
+      spooler = start_spooler()
+      _ = admin("retry 1")
+      spooler.signal(:term)
+      _ = spooler.wait_for_exit(1h)
+    })
+
+    power_loss()
+    _ = start_spooler()
+    for id in [1, 2] {
+      _ = admin("retry {id}")
+      wait(2s)
+    }
+
+    expect sent_ids().ends_with("3")
+    expect sent_copies() == sent_ids().words().map(_ => "4").join(" ")
+  })
+}
+
 test "a job keeps its copies if the next run has other front ends" {
   with_machine(() => {
     first = start_spooler()
