@@ -305,6 +305,13 @@ fn Intake.examine(self, id: Int, name: Str) -> Event {
         and (Intake.check_document failed or pages.copies failed))
   }
 
+  // The copies are read from the user's own name for the file, and any other reason comes first.
+  claim before pages.copies(read) {
+    Intake.check_document returned _
+      and last FrontEnds.user_and_name(_, _, name) returned (_, own_name)
+      and read == own_name
+  }
+
   path = @spool.job_file(id, name)
   details = file_details.metadata(path, follow: false) else fail io.error(path, :missing)
   (user, own_name) = @front_ends.user_and_name(details.user, name)

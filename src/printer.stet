@@ -28,6 +28,12 @@ pub fn Printer.send(self, folder: Spool, job: Job) -> Outcome {
   claim before exec.start(_, _) { Spool.open_document(_, job.id, job.name) returned _ }
   claim (result is :printed) == (Printer.wait_for returned :printed)
 
+  // The command is told the job's number of copies, and no other.
+  claim before exec.start(_, given) {
+    given.env.any(entry => entry.name == "SPOOL_COPIES")
+      and given.env.all(entry => entry.name != "SPOOL_COPIES" or entry.value == "{job.copies}")
+  }
+
   document = folder.open_document(job.id, job.name) catch e { return :unreadable("{e.reason}") }
   input = match Exec.from_file(document.handle, 0) {
     :ok(stream) => stream
