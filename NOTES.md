@@ -1,9 +1,5 @@
 # Notes
 
-## Open questions
-- Should every copy count in the turns? The ticket for copies doesn't say. They do, since otherwise a name with `.999c` would get 999 times its user's share, against rule 2.
-- Should a user's total of PAGES in `queues` include copies? The ticket only settles a job's PAGES. The total is still the sum of those, so it leaves copies out.
-
 ## Rules that must always hold
 1. My file isn't taken while it has a temporary name, or while I'm still writing it, within the limits in README.md.
 2. The printer is shared by weight, counting the pages of every copy. Nobody's batch shuts me out, and no turn goes to someone who has nothing queued.
