@@ -1018,6 +1018,61 @@ test "it won't start without the journal of the jobs that it holds" {
   })
 }
 
+// Returns the spooler, which is paused, with job 1 printed, 2 failed and 3 waiting.
+fn start_with_three_jobs() -> HostProcess {
+  for script in [Script {}, jammed] { Exec.register_once("lp", script) }
+  spooler = start_spooler()
+  for name in ["ok", "bad"] { submit(name) }
+  succeed("pause")
+  submit("held")
+  expect sent_ids() == "1 2" and waiting_ids() == "3"
+  spooler
+}
+
+fn check_start_is_refused() {
+  spooler = start_spooler()
+  expect spooler.exit_code() == 1 and spooler.stderr().contains("spool/state/journal")
+}
+
+test "if the journal is moved while it runs, it won't start until the journal is back" {
+  with_machine(() => {
+    spooler = start_with_three_jobs()
+    as_user(() => io.rename("spool/state/journal", "spool/journal.old"))
+    expect spooler.wait_for_exit(2s) == 1
+    for _ in 0..2 { check_start_is_refused() }
+    expect sent_ids() == "1 2"
+
+    as_user(() => io.rename("spool/journal.old", "spool/state/journal"))
+    _ = start_spooler()
+    expect pause_line() is not none and waiting_ids() == "3"
+    submit("new")
+    succeed("resume")
+    wait(print_time * 3)
+    expect sent_ids() == "1 2 3 4" and sent() == "ok bad held new"
+  })
+}
+
+test "it won't start with an emptied journal while it has jobs' files" {
+  with_machine(() => {
+    stop(start_with_three_jobs())
+    write_file("spool/state/journal", "")
+    check_start_is_refused()
+    expect sent_ids() == "1 2" and kept_folders() == "2 3"
+    expect read_file("spool/state/jobs/2/bad") == "hello\n"
+    expect read_file("spool/state/jobs/3/held") == "hello\n"
+  })
+}
+
+test "a folder that never had a job starts with an emptied journal" {
+  with_machine(() => {
+    stop(start_spooler())
+    write_file("spool/state/journal", "")
+    _ = start_spooler()
+    submit("first")
+    check_only_job_is("first", "hello\n")
+  })
+}
+
 test "a new weight counts from the next turn, and outlasts a restart" {
   with_machine(() => {
     spooler = start_spooler()
