@@ -1073,6 +1073,62 @@ test "a folder that never had a job starts with an emptied journal" {
   })
 }
 
+type Fate = printed | failed | waiting
+type Mishap = moved | emptied
+type Attempt = start | pause | weight | retry
+
+// Whatever is tried without the journal, nothing is sent, and all is as it was once that's back.
+fn check_outlasts(fates: [Fate], mishap: Mishap, is_running: Bool, attempts: [Attempt]) {
+  with_machine(() => {
+    spooler = start_spooler()
+    for number, fate in fates {
+      Exec.register("lp", if fate is :failed { jammed } else { Script {} })
+      if fate is :waiting { succeed("pause") }
+      submit("job{number}")
+    }
+
+    succeed("pause")
+    before = (sent_ids(), kept_folders(), admin("queues"), admin("history"))
+    saved = read_file("spool/state/journal") else panic("it has been set up")
+    if not is_running { stop(spooler) }
+    match mishap {
+      :moved => as_user(() => io.rename("spool/state/journal", "spool/journal.old"))
+      :emptied => as_user(() => io.open_to_write("spool/state/journal").resize(0))
+    }
+
+    if is_running { expect spooler.wait_for_exit(2s) == 1 }
+    if mishap is :emptied and kept_folders() == "" { return stop(start_spooler()) }
+    for attempt in attempts {
+      match attempt {
+        :start => check_start_is_refused()
+        :pause => { _ = admin("pause") }
+        :weight => { _ = admin("weight ann 2") }
+        :retry => expect admin("retry 1").exit_code == 1
+      }
+    }
+
+    check_start_is_refused()
+    write_file("spool/state/journal", saved)
+    stop(start_spooler())
+    expect (sent_ids(), kept_folders(), admin("queues"), admin("history")) == before
+  })
+}
+
+test "no job is sent again or forgotten because the journal was moved or emptied" (
+  fates: [Fate; 3],
+  count: u8,
+  mishap: Mishap,
+  is_running: Bool,
+  attempts: [Attempt; 2],
+) {
+  set_time_limit(120s)
+  check_outlasts(fates[..Int(count % 4)], mishap, is_running, attempts)
+}
+
+test "a lone first job isn't mistaken for a file that a crash left unrecorded" {
+  check_outlasts([each(Fate.all)], each(Mishap.all), each(false, true), [:pause])
+}
+
 test "a new weight counts from the next turn, and outlasts a restart" {
   with_machine(() => {
     spooler = start_spooler()
