@@ -286,6 +286,7 @@ fn Intake.record_taken_files(edit self) {
     event = @examine(@journal.queues.next_id, name)
     recorded = @journal.record(_ => event)
     prove recorded == some(event)
+    if @journal.queues.next_id == 2 { @spool.note_first_job() }
     @new_job.wake_all()
   }
 }

@@ -26,6 +26,13 @@ pub Damaged is Shown {
   fn text(self) -> LogLine { "{@path} is damaged at byte {@offset}" }
 }
 
+// A new journal would forget the pause, reuse the jobs' numbers, and take their files for new ones.
+pub data Missing { path: Text }
+
+pub Missing is Shown {
+  fn text(self) -> LogLine { "{@path} is missing, and has to be put back" }
+}
+
 // Reads the whole journal. `visit` is given each record, and the queues as they were before it.
 pub fn Journal.read<E>(path: Path, visit: fn(Queues, Record) fails E) -> Journal {
   // Without the lock, it could read a record that its writer then fails to sync, and cuts off.
@@ -71,6 +78,8 @@ pub fn Journal.record<E>(edit self, decide: fn(Queues) -> Event? fails E) -> Eve
 
   claim if succeeds and result is some(:started(id) | :cancelled(id)) { @queues.has_left(id) }
 
+  // Opening it would leave an empty journal in place of one that has been moved away.
+  if not io.exists(@path) { fail Missing { path: @path.display() } }
   var log = io.open_appender(@path)
   @catch_up(log.file, (_, _) => {})
   log.cut_to(@end)

@@ -27,7 +27,13 @@ claim never uses dispatch.print_next except [dispatch.run]
 // A job's file is only removed once it's printed or cancelled.
 claim never uses Spool.discard except [dispatch.print_next, admin.cancel, Spool.recover]
 claim never uses io.remove_tree except [Spool.discard]
-claim never uses io.remove except [Spool.discard, Spool.finish_taking, unrenamed.unmark]
+
+claim never uses io.remove except [
+  Spool.discard,
+  Spool.finish_taking,
+  Spool.note_first_job,
+  unrenamed.unmark,
+]
 
 // No file is ever taken under a temporary name.
 claim before Spool.take_file(_, name, _) {
@@ -103,7 +109,7 @@ fn run(folder: Spool, options: RunOptions) {
   }
 
   front_ends = FrontEnds { names: options.front_ends, spooler_id: Process.user() }
-  log = folder.recover()
+  log = folder.recover_for_run()
   new_job = tasks.Notify.new()
 
   // The two tasks each have a copy of the journal's state, and meet only at its lock.

@@ -1129,6 +1129,54 @@ test "a lone first job isn't mistaken for a file that a crash left unrecorded" {
   check_outlasts([each(Fate.all)], each(Mishap.all), each(false, true), [:pause])
 }
 
+test "a first file that a spooler took and died before recording is printed, whatever its version" {
+  with_machine(() => {
+    stop(start_spooler())
+    is_earlier_version = each(false, true)
+    if is_earlier_version { remove_file("spool/state/no-jobs-yet") }
+    as_user(() => {
+      io.make_folders("spool/state/jobs/1")
+      io.save("spool/state/jobs/1/first", "hello")
+    })
+
+    if not is_earlier_version { succeed("weight ann 2") }
+    _ = start_spooler()
+    check_only_job_is("first", "hello")
+  })
+}
+
+test "a folder that never had a job opens, however much of it an earlier version had set up" {
+  with_machine(() => {
+    steps = each(1..=4)
+    as_user(() => {
+      io.make_folders("spool/state/jobs")
+      if steps > 1 { io.make_folders("spool/state/unrenamed") }
+      if steps > 2 { io.save("spool/state/journal", "") }
+      if steps > 3 { io.make_folders("spool/incoming") }
+    })
+
+    _ = start_spooler()
+    submit("first")
+    check_only_job_is("first", "hello\n")
+  })
+}
+
+test "whatever fails in a first run, the folder opens and its first job is sent at most once" {
+  set_time_limit(300s)
+  with_machine(() => {
+    as_user(() => io.make_folders("spool/incoming"))
+    submit("ann@1")
+    simulate(() => {
+      spooler = start_spooler()
+      spooler.signal(:term)
+      _ = spooler.wait_for_exit(1h)
+    })
+
+    power_loss()
+    check_every_job_is_accounted_for(["ann@1"])
+  })
+}
+
 test "a new weight counts from the next turn, and outlasts a restart" {
   with_machine(() => {
     spooler = start_spooler()
