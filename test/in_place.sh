@@ -3,7 +3,7 @@
 # numbers, times of creation, and a queue of changes that overflows.
 set -eu
 
-fail() { echo "$case: $*"; cat log; exit 1; }
+fail() { echo "$case: $*"; tail log; exit 1; }
 
 # Waits up to 30 seconds for a command to succeed.
 await() {
@@ -39,7 +39,7 @@ overflow() {
 check_printed() {
   submit last last
   await grep -x last paper
-  [ "$(xargs < paper)" = "${1:+$1 }last" ] || fail "it printed: $(xargs < paper)"
+  [ "$(xargs < paper)" = "${1:+$1 }last" ] || fail "it printed: $(xargs < paper | cut -c -200)"
   : > paper
 }
 
@@ -74,8 +74,43 @@ removed_and_replaced_while_stopped() {
   check_printed whole
 }
 
+copy_batch() {
+  mkdir many
+  for number in $(seq "$1"); do echo "$number" > "many/$number"; done
+  cp many/* spool/incoming/
+  printf half > spool/incoming/ann@half
+}
+
+stopped_after_big_copy() {
+  copy_batch 3000
+  sleep 0.5
+  stop
+  check_batch_is_ignored
+}
+
+# However quick the disk is, this spooler has read none of the changes when it's told to stop.
+stopped_with_full_queue() {
+  suspend
+  copy_batch $(($(cat /proc/sys/fs/inotify/max_queued_events) / 3 - 100))
+  kill $pid
+  resume
+  wait $pid
+  check_batch_is_ignored
+}
+
+check_batch_is_ignored() {
+  start
+  check_printed ""
+  mv spool/incoming/ann@half spool/incoming/ann@whole
+  await grep half paper
+  [ "$(cat paper)" = half ] || fail "it printed: $(head -c 200 paper)"
+  : > paper
+  check_printed ""
+}
+
 trap 'kill -9 $pid 2> /dev/null || true' EXIT
-for case in chmod_during_overflow replaced_during_overflow removed_and_replaced_while_stopped; do
+for case in chmod_during_overflow replaced_during_overflow removed_and_replaced_while_stopped \
+  stopped_after_big_copy stopped_with_full_queue; do
   mkdir $case && cd $case
   start
   check_printed ""  # So it's watching by now.
