@@ -1,0 +1,87 @@
+# Runs the built program, $PROGRAM, for the scripts that need Linux's real queue of changes.
+import contextlib
+import os
+import signal
+import subprocess
+import time
+
+with open("/proc/sys/fs/inotify/max_queued_events") as setting:
+    QUEUE_SIZE = int(setting.read())
+
+
+class Spooler:
+    def __init__(self, folder, wrapper):
+        self.folder = folder
+        self.wrapper = wrapper
+        os.makedirs(f"{folder}/paper")
+
+    def start(self):
+        printer = ["--printer", "sh", "--", "-c", 'cat >> "paper/$SPOOL_NAME"']
+        self.process = subprocess.Popen(
+            [*self.wrapper, os.environ["PROGRAM"], "--spool", "spool", "run", *printer],
+            cwd=self.folder,
+            stderr=open(f"{self.folder}/log", "a"),
+            # A script that's run in the background passes on an ignored Ctrl-C.
+            preexec_fn=lambda: signal.signal(signal.SIGINT, signal.SIG_DFL),
+        )
+        self.wait_until("it's set up", lambda: os.path.isdir(self.incoming("")))
+        self.settle()
+
+    def stop(self):
+        self.process.terminate()
+        assert self.process.wait(120) == 0
+
+    def incoming(self, name):
+        return f"{self.folder}/spool/incoming/{name}"
+
+    def log(self):
+        with open(f"{self.folder}/log") as log:
+            return log.read()
+
+    def wait_until(self, what, is_done):
+        deadline = time.monotonic() + 120
+        while not is_done():
+            assert self.process.poll() is None, f"it exited: {self.log()[-300:]}"
+            assert time.monotonic() < deadline, f"timed out waiting until {what}"
+            time.sleep(0.005)
+
+    def write(self, name, contents):
+        with open(self.incoming(name), "w") as file:
+            file.write(contents)
+
+    def submit(self, name, contents):
+        self.write("draft.tmp", contents)
+        os.rename(self.incoming("draft.tmp"), self.incoming(name))
+
+    def settle(self):
+        """Waits until it has read every change, and printed all that it's going to."""
+        self.submit("last", "last")
+        self.wait_until("a new job is sent", lambda: os.path.exists(f"{self.folder}/paper/last"))
+        jobs = f"{self.folder}/spool/state/jobs"
+        self.wait_until("every job has ended", lambda: not any(files for _, _, files in os.walk(jobs)))
+        os.remove(f"{self.folder}/paper/last")
+
+    def printed(self):
+        """Returns all that has been sent under each name."""
+        self.settle()
+        paper = f"{self.folder}/paper"
+        return {name: open(f"{paper}/{name}").read() for name in os.listdir(paper)}
+
+    @contextlib.contextmanager
+    def suspended(self):
+        """Stands for a spooler that's too busy to read any changes."""
+        self.process.send_signal(signal.SIGSTOP)
+        os.waitid(os.P_PID, self.process.pid, os.WSTOPPED)
+        yield
+        self.process.send_signal(signal.SIGCONT)
+
+
+@contextlib.contextmanager
+def running(folder, wrapper=()):
+    spooler = Spooler(folder, wrapper)
+    try:
+        spooler.start()
+        yield spooler
+        spooler.stop()
+    finally:
+        spooler.process.kill()
