@@ -7,7 +7,7 @@
 4. No job is sent twice, even after a crash or a power cut, on a disk that keeps what it has synced. Nor is one because the journal was moved, removed or emptied.
 5. Jobs are sent one at a time, and each one's outcome is recorded before the next starts.
 6. A job that the spooler has taken is never lost: it's queued, it's printing, or it has an outcome.
-7. A file that the spooler saw being written in place is never printed unless it has been renamed since.
+7. A file that's written in place while the spooler is watching is never printed unless it has been renamed since, within the limits in README.md. That includes every one that came before SIGTERM or Ctrl-C.
 8. A complete file that I rename into place while the spooler is watching is taken, whatever had that name before.
 9. While the printer is paused, no job starts, and no waiting job is lost. No crash lets a job start between a recorded failure and the pause that it sets off.
 10. A job is retried at most once, even by two commands at once. After a crash or a power cut, either it can still be retried or its one new job exists, with the whole document.
@@ -17,6 +17,7 @@
 - A name that begins with a dot is temporary too.
 - A file that's linked into incoming/ under a final name, or moved there from another disk, counts as written in place. What the spooler has seen of such a file holds across restarts and power cuts.
 - If a file is created in place and replaced before the spooler reads of either, and the rename is lost to an overflow or a kill, the new file is ignored in the old one's place.
+- A stop notes a backlog of at least 40,000 changes, where Linux queues 16,384 by default. It then goes on to later changes for about a second, and finishes those that it has read.
 - A file that's renamed while it's still open for writing waits until it's closed. A spooler that isn't root goes by the changes that it has seen: a file waits if it was created in incoming/, written to and not yet closed, or if it was written to after its rename.
 - A file that's opened for writing at the very moment that it's taken, or cut short while its pages are counted, is rejected, and the history says why.
 - A file that its user holds a lease on, as Samba may, waits in incoming/ until the lease ends. If a job's file is leased for over a second after it's taken, the job is rejected or fails.

@@ -19,7 +19,8 @@ import ./unrenamed
 // How often to look again at a file that arrived while it was still open for writing.
 const recheck_interval = 1s
 
-// On stopping, changes are read until there's a pause. A user who keeps writing can't prolong that.
+// On stopping, the changes so far are all noted, and then later ones until there's a pause. A user
+// who keeps writing can only prolong that by this limit, and the changes that are read within it.
 const last_look_quiet = 10ms
 const last_look_limit = 1s
 
@@ -54,11 +55,24 @@ pub fn run(folder: Spool, log: Journal, front_ends: FrontEnds, new_job: tasks.No
     var intake = Intake { spool: folder, journal: log, front_ends, new_job, watch }
 
     // The next run finishes what was interrupted, but it can't hear of the changes that are unread.
-    intake.serve() catch io.Error { reason: :canceled, .. } {}
-    tasks.uncanceled(last_look_limit, () => {
-      while intake.note_changes(last_look_quiet) > 0 {}
-    })
+    {
+      intake.serve() catch io.Error { reason: :canceled, .. } {}
+    } catch e {
+      intake.last_look() catch _ {}  // The first failure is the one to report.
+      fail e
+    }
+
+    intake.last_look()
   } catch io.Error { reason: :canceled, .. } {}
+}
+
+// Marking files is slow, so a backlog is read whole first. Otherwise new changes would keep up.
+fn Intake.last_look(edit self) {
+  tasks.uncanceled(forever, () => {
+    if @note_changes(last_look_quiet, max_reads) == 0 { return }
+    deadline = Clock.monotonic() + last_look_limit
+    while @note_changes(last_look_quiet, max_reads) > 0 and Clock.monotonic() < deadline {}
+  })
 }
 
 fn Intake.serve(edit self) {
@@ -107,11 +121,41 @@ fn Intake.catch_up(edit self) {
   }
 }
 
+// Reads the watch that many times, or until it's quiet.
+fn Intake.read_changes(edit self, wait: Duration, reads: Int) -> List<unix.Change> {
+  // They're just the changes that the system reported.
+  claim if succeeds {
+    every change in result {
+      any file_watch.TreeWatch.next_skipping returned some(reported) { reported.has(change) }
+    }
+  }
+
+  claim if succeeds {
+    every file_watch.TreeWatch.next_skipping returned reply {
+      if reply is some(reported) {
+        every change in reported { result.has(change) }
+      }
+    }
+  }
+
+  var changes = List<unix.Change>(), was_quiet = false
+  for _ in 0..reads {
+    reported = tasks.limit_waits(wait, () => @watch.next_skipping(is_subfolder))
+
+    // On a busy machine, one wait can run out before the watch has been read.
+    if reported is none and was_quiet { break }
+    was_quiet = reported is none
+    if reported is some(more) { changes.extend(more) }
+  }
+
+  changes
+}
+
 // Returns how many there were.
-fn Intake.note_changes(edit self, wait: Duration) -> ignorable Size {
+fn Intake.note_changes(edit self, wait: Duration, reads: Int = 1) -> ignorable Size {
   // Each change is one that the system reported.
   claim before Intake.note_change(_, kind, name) {
-    last file_watch.TreeWatch.next_skipping returned some(reported)
+    last Intake.read_changes returned reported
       and reported.any(
         change => change.kind == kind and system.decode_file_name(change.name) == name
       )
@@ -119,11 +163,10 @@ fn Intake.note_changes(edit self, wait: Duration) -> ignorable Size {
 
   // As many are noted as were reported.
   claim if succeeds {
-    last file_watch.TreeWatch.next_skipping returned reported
-      and Intake.note_change.calls.size == (reported?.size else 0)
+    last Intake.read_changes returned reported and Intake.note_change.calls.size == reported.size
   }
 
-  changes = tasks.limit_waits(wait, () => @watch.next_skipping(is_subfolder)) else return 0
+  changes = @read_changes(wait, reads)
 
   // These changes won't be reported again, so stopping mustn't keep a file from being marked.
   tasks.uncanceled(forever, () => {

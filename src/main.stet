@@ -102,6 +102,8 @@ RunOptions is cli.Cli {
   pause_after as "--pause-after N"
 }
 
+const stop_signals: [unix.SignalKind] = [:term, :int, :hup]
+
 fn run(folder: Spool, options: RunOptions) {
   device = Printer.find(options.printer.setting(), options.arguments, options.timeout else forever)
   _lock = folder.set_up() catch io.Error { reason: :busy, .. } {
@@ -111,21 +113,34 @@ fn run(folder: Spool, options: RunOptions) {
   front_ends = FrontEnds { names: options.front_ends, spooler_id: Process.user() }
   log = folder.recover_for_run()
   new_job = tasks.Notify.new()
+  intake_end = tasks.Notify.new()
 
   // The two tasks each have a copy of the journal's state, and meet only at its lock.
   _ = tasks.all(
     () => {
       _ = sockets.until_signal(
-        [:term, :int, :hup],
+        stop_signals,
         forever,
         () => dispatch.run(folder, log, device, options.pause_after, new_job),
       )
 
       // The folder is watched until the last job has ended, since the next run couldn't tell which
       // files were written in place meanwhile.
-      tasks.cancel_siblings()
+      intake_end.watch(watch => {
+        tasks.cancel_siblings()
+
+        // Marking those files can take a while, and another signal mustn't cut that short.
+        _ = sockets.ignore_signals(stop_signals, () => watch.wait())
+      })
     },
-    () => intake.run(folder, log, front_ends, new_job),
+    () => {
+      intake.run(folder, log, front_ends, new_job) catch e {
+        intake_end.wake_all()  // After `cancel_siblings`, a failure no longer cancels that wait.
+        fail e
+      }
+
+      intake_end.wake_all()
+    },
   )
 }
 

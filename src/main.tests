@@ -438,6 +438,57 @@ test "a file that's written in place just before SIGTERM is still ignored after 
   })
 }
 
+// Leaves a slow spooler with some seconds of marking to do, and most of the changes unread.
+fn copy_in_batch() {
+  set_disk_fault(:slow(100ms))
+  as_user(() => {
+    for number in 0..60 {
+      io.open_to_write(incoming("copy{number}"), durable: false).add("hello")
+      _ = tasks.sleep(2ms)
+    }
+  })
+}
+
+test "more signals don't cut short the marking of a batch that was written in place" {
+  with_machine(() => {
+    spooler = start_spooler()
+    copy_in_batch()
+    for _ in 0..20 {
+      spooler.signal(:term)
+      wait(1s)
+    }
+
+    expect spooler.wait_for_exit(1h) == 0
+    set_disk_fault(:ok)
+    _ = start_spooler()
+    expect sent() == ""
+  })
+}
+
+test "a spooler that exits for want of its journal first marks what was written in place" {
+  with_machine(() => {
+    spooler = start_spooler()
+    wait(each(0..5) * 100ms)  // Either of its tasks may be the first to miss the journal.
+    as_user(() => {
+      io.save(incoming("draft.tmp"), "hello")
+      set_disk_fault(:slow(100ms))
+      io.rename("spool/state/journal", "spool/journal.old", durable: false)
+      keep_spooler_marking(1)
+      io.rename(incoming("draft.tmp"), incoming("letter"), durable: false)
+      io.open_to_write(incoming("essay"), durable: false).add("hello")
+      _ = tasks.sleep(100ms)
+    })
+
+    copy_in_batch()
+    expect spooler.wait_for_exit(1h) == 1
+    set_disk_fault(:ok)
+    as_user(() => io.rename("spool/journal.old", "spool/state/journal"))
+    _ = start_spooler()
+    wait(print_time * 2)
+    expect sent() == "letter"
+  })
+}
+
 test "a file that's written in place while SIGTERM waits for a job is ignored after a restart" {
   with_machine(() => {
     spooler = start_spooler()
