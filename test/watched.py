@@ -5,6 +5,8 @@ import signal
 import subprocess
 import time
 
+PRINTER = '[ "$SPOOL_NAME" = big ] || cat >> "paper/$SPOOL_NAME"'
+
 with open("/proc/sys/fs/inotify/max_queued_events") as setting:
     QUEUE_SIZE = int(setting.read())
 
@@ -16,7 +18,7 @@ class Spooler:
         os.makedirs(f"{folder}/paper")
 
     def start(self):
-        printer = ["--printer", "sh", "--", "-c", 'cat >> "paper/$SPOOL_NAME"']
+        printer = ["--printer", "sh", "--", "-c", PRINTER]
         self.process = subprocess.Popen(
             [*self.wrapper, os.environ["PROGRAM"], "--spool", "spool", "run", *printer],
             cwd=self.folder,
@@ -52,6 +54,13 @@ class Spooler:
     def submit(self, name, contents):
         self.write("draft.tmp", contents)
         os.rename(self.incoming("draft.tmp"), self.incoming(name))
+
+    def keep_busy(self):
+        with open(self.incoming("big.tmp"), "w") as file:
+            for _ in range(100):
+                file.write("line\n" * 1_000_000)
+        os.rename(self.incoming("big.tmp"), self.incoming("big"))
+        self.wait_until("it's being counted", lambda: not os.path.exists(self.incoming("big")))
 
     def settle(self):
         """Waits until it has read every change, and printed all that it's going to."""
