@@ -4,6 +4,7 @@
 // A creation or a write alone doesn't show that a file is open, since a link is reported as one,
 // and a new modification time as the other. No close would follow, so the file would wait for good.
 import unix
+import ./arrivals
 
 type Stage = created | written
 
@@ -19,6 +20,13 @@ pub fn Drafts.new() -> Drafts { Drafts {} }
 pub fn Drafts.is_open(self, name: Str) -> Bool { @by_name.get(name) == :written }
 
 pub fn Drafts.note(edit self, change: unix.ChangeKind, name: Str, move_id: Int) {
+  // A file that's open under its final name stays open, whatever happens to the rest of the folder.
+  claim every other: Text {
+    if (old self).is_open(other) and not arrivals.is_temporary(other) and other != name {
+      @is_open(other)
+    }
+  }
+
   match change {
     :created => @by_name[name] = :created
     :written => if @by_name.has(name) { @by_name[name] = :written }

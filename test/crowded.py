@@ -1,5 +1,6 @@
 #!/usr/bin/env python3
 # Overflows Linux's queue of changes while a file is open, for a spooler that can't ask whether it is.
+import itertools
 import os
 import shutil
 import subprocess
@@ -45,4 +46,54 @@ def among_uploads():
         assert spooler.printed() == {"letter": "half whole"}
 
 
+def through_overflow(spooler, name, origin, unseen, seen):
+    """A file is open under its final name, and then its user acts during an overflow and after."""
+    path = spooler.incoming(name)
+    draft = spooler.incoming("letter.tmp") if origin == "incoming" else "elsewhere"
+    with spooler.suspended():
+        file = begin(draft)
+        os.rename(draft, path)
+        if origin == "elsewhere":
+            file.write(b"and ")  # Only this shows the spooler that it's open.
+    assert name not in spooler.printed()
+
+    with spooler.suspended():
+        spooler.overflow()
+        if unseen == "write":
+            file.write(b"more ")
+        if unseen == "close":
+            file.close()
+        if unseen == "replace":
+            begin("replacement").close()
+            os.rename("replacement", path)
+
+    if unseen == "replace":
+        assert spooler.printed().get(name) == "half ", "a complete file was left"
+        return
+    assert name not in spooler.printed(), "it printed a file that may have been open"
+    assert is_logged_as_waiting(spooler, name)
+
+    if seen == "write and rename" and not file.closed:
+        file.write(b"more ")
+        os.rename(path, path + "2")
+        name, path = name + "2", path + "2"
+        assert name not in spooler.printed(), "it printed a file that it knew was open"
+
+    with open(path) as document:
+        whole = document.read()
+    if not file.closed:
+        file.close()
+    elif seen == "close":
+        open(path, "a").close()
+    else:
+        os.rename(path, path + "2")
+        name += "2"
+    assert spooler.printed().get(name) == whole, "it didn't print the whole file once"
+
+
 among_uploads()
+with running("overflows", UNPRIVILEGED) as spooler:
+    origins = ["incoming", "elsewhere"]
+    unseen_steps = ["nothing", "write", "close", "replace"]
+    for case in itertools.product(origins, unseen_steps, ["close", "write and rename"]):
+        through_overflow(spooler, "-".join(case).replace(" ", "-"), *case)

@@ -62,6 +62,13 @@ class Spooler:
         os.rename(self.incoming("big.tmp"), self.incoming("big"))
         self.wait_until("it's being counted", lambda: not os.path.exists(self.incoming("big")))
 
+    def overflow(self):
+        """The changes that follow are lost, if the spooler is suspended."""
+        with open(self.incoming("noise.tmp"), "wb", buffering=0) as noise:
+            for _ in range(QUEUE_SIZE):  # Linux would merge two of a kind.
+                noise.write(b"x")
+                os.utime(noise.fileno())
+
     def settle(self):
         """Waits until it has read every change, and printed all that it's going to."""
         self.submit("last", "last")
