@@ -6,7 +6,10 @@
 import unix
 import ./arrivals
 
-type Stage = created | written
+type Stage =
+  | created
+  | written
+  | unsure  // It was open under its final name, and its close may have been missed since.
 
 pub type Drafts {
   by_name: Map<Text, Stage> = Map(),
@@ -17,7 +20,9 @@ pub type Drafts {
 pub fn Drafts.new() -> Drafts { Drafts {} }
 
 // Whether the file was seen to be created and written to, and not to be closed.
-pub fn Drafts.is_open(self, name: Str) -> Bool { @by_name.get(name) == :written }
+pub fn Drafts.is_open(self, name: Str) -> Bool { @by_name.get(name) is some(:written | :unsure) }
+
+pub fn Drafts.forget(edit self, name: Str) { @by_name.swap_remove(name) }
 
 pub fn Drafts.note(edit self, change: unix.ChangeKind, name: Str, move_id: Int) {
   // A file that's open under its final name stays open, whatever happens to the rest of the folder.
@@ -34,9 +39,20 @@ pub fn Drafts.note(edit self, change: unix.ChangeKind, name: Str, move_id: Int) 
     :moved_away => @moving = @by_name.swap_remove(name).map(stage => (move_id, stage))
     :moved_here => {
       @by_name.swap_remove(name)
-      if @moving is some((id, stage)) and id == move_id { @by_name[name] = stage }
+
+      // A rename is how its user says that such a file is complete after all.
+      if @moving is some((id, stage)) and id == move_id and stage is not :unsure {
+        @by_name[name] = stage
+      }
     }
-    :events_lost => self = Drafts.new()  // The close may have been among them.
+    :events_lost => @note_loss()
     :metadata_changed | :unreadable | :watch_ended => {}
   }
+}
+
+// A file under a temporary name is forgotten, since it still has a rename to come.
+pub fn Drafts.note_loss(edit self) {
+  @moving = none
+  @by_name.retain((name, stage) => not arrivals.is_temporary(name) and stage is not :created)
+  for _, edit stage in @by_name { stage = :unsure }
 }

@@ -21,8 +21,10 @@ const recheck_interval = 1s
 
 // On stopping, the changes so far are all noted, and then later ones until there's a pause. A user
 // who keeps writing can only prolong that by this limit, and the changes that are read within it.
-const last_look_quiet = 10ms
 const last_look_limit = 1s
+
+// How long a pause shows that a backlog has been read.
+const backlog_quiet = 10ms
 
 // A read of the watch has room for over 200 changes, so one that returns fewer than this has caught
 // up. The limit on reads is enough for the 16,384 changes that Linux queues by default.
@@ -44,6 +46,7 @@ type Intake {
   watch: file_watch.TreeWatch,
   arrivals: Arrivals = Arrivals.new(),
   drafts: Drafts = Drafts.new(),
+  files: Map<Text, unrenamed.Mark> = Map(),  // which file each final name's changes were about
   may_have_swap: Bool = false,
 }
 
@@ -69,9 +72,9 @@ pub fn run(folder: Spool, log: Journal, front_ends: FrontEnds, new_job: tasks.No
 // Marking files is slow, so a backlog is read whole first. Otherwise new changes would keep up.
 fn Intake.last_look(edit self) {
   tasks.uncanceled(forever, () => {
-    if @note_changes(last_look_quiet, max_reads) == 0 { return }
+    if @note_changes(backlog_quiet, is_last: true) == 0 { return }
     deadline = Clock.monotonic() + last_look_limit
-    while @note_changes(last_look_quiet, max_reads) > 0 and Clock.monotonic() < deadline {}
+    while @note_changes(backlog_quiet, is_last: true) > 0 and Clock.monotonic() < deadline {}
   })
 }
 
@@ -121,8 +124,8 @@ fn Intake.catch_up(edit self) {
   }
 }
 
-// Reads the watch that many times, or until it's quiet.
-fn Intake.read_changes(edit self, wait: Duration, reads: Int) -> List<unix.Change> {
+// Reads the watch once. For the last look, or if changes were lost, it reads the whole backlog.
+fn Intake.read_changes(edit self, wait: Duration, is_last: Bool) -> List<unix.Change> {
   // They're just the changes that the system reported.
   claim if succeeds {
     every change in result {
@@ -138,21 +141,28 @@ fn Intake.read_changes(edit self, wait: Duration, reads: Int) -> List<unix.Chang
     }
   }
 
-  var changes = List<unix.Change>(), was_quiet = false
-  for _ in 0..reads {
-    reported = tasks.limit_waits(wait, () => @watch.next_skipping(is_subfolder))
+  var changes = List<unix.Change>(), was_quiet = false, has_lost = false
+  for count in 0..max_reads {
+    limit = if count == 0 { wait } else { backlog_quiet }
+    reported = tasks.limit_waits(limit, () => @watch.next_skipping(is_subfolder))
+    if reported is some(more) {
+      changes.extend(more)
+      has_lost = has_lost or more.any(is_loss)
+    }
 
     // On a busy machine, one wait can run out before the watch has been read.
     if reported is none and was_quiet { break }
     was_quiet = reported is none
-    if reported is some(more) { changes.extend(more) }
+    if not is_last and not (has_lost and (reported?.size else 0) >= long_read) { break }
   }
 
   changes
 }
 
+fn is_loss(change: unix.Change) -> Bool { change.kind is :events_lost }
+
 // Returns how many there were.
-fn Intake.note_changes(edit self, wait: Duration, reads: Int = 1) -> ignorable Size {
+fn Intake.note_changes(edit self, wait: Duration, is_last: Bool = false) -> ignorable Size {
   // Each change is one that the system reported.
   claim before Intake.note_change(_, kind, name) {
     last Intake.read_changes returned reported
@@ -166,18 +176,53 @@ fn Intake.note_changes(edit self, wait: Duration, reads: Int = 1) -> ignorable S
     last Intake.read_changes returned reported and Intake.note_change.calls.size == reported.size
   }
 
-  changes = @read_changes(wait, reads)
+  changes = @read_changes(wait, is_last)
 
   // These changes won't be reported again, so stopping mustn't keep a file from being marked.
   tasks.uncanceled(forever, () => {
     for change in changes {
       name = system.decode_file_name(change.name)
+      @identify(change.kind, name)
       @drafts.note(change.kind, name, change.move_id)
       @note_change(change.kind, name)
+    }
+
+    // Linux queues one report of a loss at a time, so more may have been lost up to the last read.
+    if changes.any(is_loss) {
+      @drafts.note_loss()
+      @log_missed_closes()
     }
   })
 
   changes.size
+}
+
+// What's known of a file outlasts lost changes, so it mustn't pass to another that got its name.
+fn Intake.identify(edit self, change: unix.ChangeKind, name: Str) {
+  if change is :events_lost { return @forget_replaced() }
+  if name.is_empty() or arrivals.is_temporary(name) { return }
+  if change is :created | :moved_here | :moved_away | :removed { @files.swap_remove(name) }
+  if change is :created | :moved_here | :written and not @files.has(name) {
+    if unrenamed.look_at(@spool, name) is some(file) { @files[name] = file }
+  }
+}
+
+fn Intake.forget_replaced(edit self) {
+  for name, earlier in copy @files {
+    if unrenamed.look_at(@spool, name) is some(now) and not earlier.is_outdated_by(now) { continue }
+    @files.swap_remove(name)
+    @drafts.forget(name)
+    @arrivals.forget(name)
+  }
+}
+
+fn Intake.log_missed_closes(self) {
+  for name, arrival in @arrivals.by_name {
+    was_open = arrival.is_being_written or @drafts.is_open(name)
+    if was_open and @spool.is_open_for_writing(name) is none {
+      Log.line("waiting for {name} to be closed or renamed, since its close may have been missed")
+    }
+  }
 }
 
 fn Intake.note_change(edit self, change: unix.ChangeKind, name: Str) {

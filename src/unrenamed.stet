@@ -9,18 +9,18 @@ import json { Json }
 import ./leases
 import ./spool { Spool }
 
-data Mark {
+pub data Mark {
   inode: Int,
   created: Int?,  // Inode numbers are reused at once. Not every disk gives a time of creation.
 }
 
-Mark is Json {
+pub Mark is Json {
   is_saved = true
   removed = ["details", "changed"]
 }
 
 // Whether `now` is known to be another file.
-fn Mark.is_outdated_by(self, now: Mark) -> Bool {
+pub fn Mark.is_outdated_by(self, now: Mark) -> Bool {
   // Whatever has been done to it, a file stays marked if it could be the same one.
   claim if now.inode == @inode
       and (now.created == @created or now.created is none or @created is none) {
@@ -36,7 +36,7 @@ fn Mark.is_outdated_by(self, now: Mark) -> Bool {
 }
 
 // Returns none for a file that's gone, or a folder.
-fn look_at(folder: Spool, name: Str) -> Mark? {
+pub fn look_at(folder: Spool, name: Str) -> Mark? {
   found = try file_details.metadata(folder.incoming_file(name), follow: false)
   if found.kind is :folder { return none }
   Mark { inode: found.inode, created: creation_time(folder, name) }

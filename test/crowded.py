@@ -28,7 +28,7 @@ def begin(path):
 
 
 def is_logged_as_waiting(spooler, name):
-    return f"{name} is waiting" in spooler.log()
+    return any("waiting" in line and name in line for line in spooler.log().splitlines())
 
 
 def among_uploads():
@@ -73,7 +73,8 @@ def through_overflow(spooler, name, origin, unseen, seen):
     assert name not in spooler.printed(), "it printed a file that may have been open"
     assert is_logged_as_waiting(spooler, name)
 
-    if seen == "write and rename" and not file.closed:
+    # README.md says that a file that was begun elsewhere isn't followed through a rename.
+    if seen == "write and rename" and not file.closed and origin == "incoming":
         file.write(b"more ")
         os.rename(path, path + "2")
         name, path = name + "2", path + "2"
