@@ -802,6 +802,79 @@ test "a file that's open isn't taken if it's renamed away and back just as it's 
   })
 }
 
+// The spooler only reads of what `act` does once it has all been done.
+fn while_busy(act: fn() fails io.Error) {
+  as_user(() => {
+    set_disk_fault(:slow(100ms))
+    keep_spooler_marking(1)
+    set_disk_fault(:ok)
+    act()
+  })
+
+  wait(2s)
+}
+
+// None of these wait for the disk.
+fn write_over(name: Str, contents: Str) -> io.File {
+  file = io.open_to_write(incoming(name), durable: false)
+  file.resize(0)
+  file.add(contents)
+  file
+}
+
+fn move(from: Str, to: Str) { io.rename(incoming(from), incoming(to), durable: false) }
+
+fn submit_at_once(name: Str, contents: Str) {
+  write_over("draft.tmp", contents).close()
+  move("draft.tmp", name)
+}
+
+test "a file that's overwritten before it's taken is ignored until it's submitted again" {
+  with_machine(() => {
+    first = start_spooler()
+    while_busy(() => {
+      submit_at_once("ann@letter", "whole")
+      write_over("ann@letter", "half").close()
+    })
+
+    expect sent() == "" and first.stderr().contains("ignoring \"ann@letter\" until it's renamed")
+    end(first, each(Ending.all))
+    _ = start_spooler()
+    expect sent() == ""
+    submit("ann@letter", "mended")
+    check_only_job_is("ann@letter", "mended")
+  })
+}
+
+test "a chmod or a touch before a file is taken doesn't count as writing it" {
+  with_machine(() => {
+    _ = start_spooler()
+    while_busy(() => {
+      submit_at_once("memo", "whole")
+      file_details.chmod(incoming("memo"), 0o644)
+      file = io.open_to_write(incoming("memo"), durable: false)
+      file_details.set_times(incoming("memo"), FileTime.from_seconds(1), FileTime.from_seconds(1))
+      file.close()
+    })
+
+    check_only_job_is("memo", "whole")
+  })
+}
+
+test "a file that's renamed while open and then finished isn't taken for overwritten" {
+  with_machine(() => {
+    _ = start_spooler()
+    while_busy(() => {
+      file = write_over("note.tmp", "half ")
+      move("note.tmp", "note")
+      file.add("whole")
+      file.close()
+    })
+
+    check_only_job_is("note", "half whole")
+  })
+}
+
 test "a file that the spooler may not move is left, and doesn't stop it" {
   with_machine(() => {
     stop(start_spooler())
