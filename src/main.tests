@@ -875,6 +875,49 @@ test "a file that's renamed while open and then finished isn't taken for overwri
   })
 }
 
+type Edit = write | close | rename | rename_to_draft
+
+test "a file is printed just if it has been renamed since it was last written in place" {
+  set_time_limit(120s)
+  with_machine(() => {
+    spooler = start_spooler()
+    var name = each("essay.tmp", "essay"), contents = "x", is_in_place = true
+    while_busy(() => {
+      var file: io.File? = write_over(name, contents), was_closed_first = false
+      for number in 0..4 {
+        step = each(Edit.all)
+        match step {
+          :write => {
+            if file is none { file = io.open_to_write(incoming(name), durable: false) }
+            if file is some(opened) { opened.add("x") }
+            contents.add("x")
+            if was_closed_first { is_in_place = true }
+          }
+          :close => file = none
+          :rename | :rename_to_draft => {
+            new_name = "essay{number}" + if step is :rename { "" } else { ".tmp" }
+            move(name, new_name)
+            (name, is_in_place, was_closed_first) = (new_name, false, file is none)
+          }
+        }
+      }
+    })
+
+    is_final = not name.ends_with(".tmp")
+    if is_final and not is_in_place { return check_only_job_is(name, contents) }
+    if is_final {
+      expect spooler.stderr().contains("ignoring {name} until it's renamed")
+    }
+
+    stop(spooler)
+    _ = start_spooler()
+    expect sent() == ""
+    as_user(() => move(name, "thesis"))
+    wait(1s)
+    check_only_job_is("thesis", contents)
+  })
+}
+
 test "a file that the spooler may not move is left, and doesn't stop it" {
   with_machine(() => {
     stop(start_spooler())
