@@ -16,6 +16,7 @@
 ## Other rules
 - A name that begins with a dot is temporary too.
 - A file that's linked into incoming/ under a final name, or moved there from another disk, counts as written in place. What the spooler has seen of such a file holds across restarts and power cuts.
+- Linux reports a new modification time alone, as from `touch -m`, as a write. So that gets a submitted file ignored, though a plain `touch` or a `chmod` doesn't.
 - If a file is written in place and replaced before the spooler reads of either, and the rename is lost to an overflow or a kill, the new file is ignored in the old one's place. In the same way, one can wait in the place of a file that was open.
 - A stop notes a backlog of at least 40,000 changes, where Linux queues 16,384 by default. It then goes on to later changes for about a second, and finishes those that it has read.
 - A file that's renamed while it's still open for writing waits until it's closed. A spooler that isn't root goes by the changes that it has seen: a file waits if it was created in incoming/, written to and not yet closed, or if it was written to after its rename. After an overflow, a rename ends that wait, unless the file has been seen written to since.

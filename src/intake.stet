@@ -183,8 +183,8 @@ fn Intake.note_changes(edit self, wait: Duration, is_last: Bool = false) -> igno
     for change in changes {
       name = system.decode_file_name(change.name)
       @identify(change.kind, name)
+      @note_change(change.kind, name)  // This asks the drafts how things stood before the change.
       @drafts.note(change.kind, name, change.move_id)
-      @note_change(change.kind, name)
     }
 
     // Linux queues one report of a loss at a time, so more may have been lost up to the last read.
@@ -237,18 +237,14 @@ fn Intake.note_change(edit self, change: unix.ChangeKind, name: Str) {
   claim if change is :created | :removed | :moved_away { not @arrivals.by_name.has(name) }
   claim if change is :written and @arrivals.by_name.has(name) { @arrivals.is_being_written(name) }
 
-  // A file that's created under a final name is marked, until it's renamed or removed.
-  claim if succeeds
-      and change is :created
-      and not name.is_empty()
-      and not arrivals.is_temporary(name) {
+  // A file that's created or overwritten under a final name is marked, until it's renamed or gone.
+  spec is_in_place = change is :created or (change is :written and (old @drafts).is_submitted(name))
+  claim if succeeds and is_in_place and not name.is_empty() and not arrivals.is_temporary(name) {
     unrenamed.mark(_, name) returned _ and not @arrivals.by_name.has(name)
   }
 
-  // Only a creation can give a mark to another file.
-  claim before io.save(_, _) {
-    change is :created or last unrenamed.still_holds returned true
-  }
+  // Nothing else can give a mark to another file.
+  claim before io.save(_, _) { is_in_place or last unrenamed.still_holds returned true }
 
   claim before unrenamed.unmark(_, unmarked) {
     (unmarked == name and change is :moved_here | :moved_away | :removed)
@@ -274,7 +270,11 @@ fn Intake.note_change(edit self, change: unix.ChangeKind, name: Str) {
       if not @arrivals.by_name.has(name) and not @may_have_swap { unrenamed.renew(@spool, name) }
     }
     :moved_here | :moved_away | :removed => unrenamed.unmark(@spool, name)
-    :written | :unreadable | :events_lost | :watch_ended => {}
+    :written => if @drafts.is_submitted(name) {
+      @arrivals.forget(name)
+      unrenamed.mark(@spool, name)
+    }
+    :unreadable | :events_lost | :watch_ended => {}
   }
 }
 

@@ -950,7 +950,7 @@ test "a job of any size starts at once on an idle printer" {
 
 test "a file that's opened for writing just as it's being taken isn't printed" {
   with_machine(() => {
-    _ = start_spooler()
+    spooler = start_spooler()
     delay = each(0..30) * 1ms
     var is_reopened = false
     as_user(() => {
@@ -964,9 +964,13 @@ test "a file that's opened for writing just as it's being taken isn't printed" {
       file.add(" and the second")
     })
 
-    // It has waited for the close, or else the history says why it wasn't printed.
+    // It was written in place, and the log or the history says why it wasn't printed.
     wait(2s)
-    expect sent() == "essay" or admin("history").stdout.contains("it was still open for writing")
+    expect sent() == if is_reopened { "" } else { "essay" }
+    if is_reopened {
+      expect spooler.stderr().contains("ignoring essay until it's renamed")
+        != admin("history").stdout.contains("it was still open for writing")
+    }
   })
 }
 
