@@ -993,6 +993,20 @@ test "a second spooler refuses to start" {
   })
 }
 
+test "a second spooler is refused though the lock was removed, and the first carries on" {
+  with_machine(() => {
+    first = start_spooler()
+    for name in ["ann@a", "ann@b"] { submit(name) }
+    as_user(() => io.remove("spool/state/lock"))
+    second = start_spooler()
+    expect second.exit_code() == 1 and sent() == "ann@a"
+    expect second.stderr() == "spooler: another spooler is using this folder\n"
+    wait(print_time * 2)
+    stop(first)
+    expect first.stderr() == "job 1 of ann: printed\njob 2 of ann: printed\n"
+  })
+}
+
 // The variable's value at each start of the printer command, in order.
 fn sent_values(variable: Str) -> Text {
   entries = Exec.start_settings.flat_map(start => start.env.filter(entry => entry.name == variable))
