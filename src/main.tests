@@ -1007,6 +1007,34 @@ test "a second spooler is refused though the lock was removed, and the first car
   })
 }
 
+type LockMishap = removed | moved | replaced
+type Phase = idle | printing | stopping
+
+test "whatever is done to the lock and whenever, one spooler prints the jobs one at a time" {
+  with_machine(() => {
+    first = start_spooler()
+    phase = each(Phase.all)
+    if phase is not :idle { submit("ann@a") }
+    if phase is :stopping { first.signal(:term) }
+    mishap = each(LockMishap.all)
+    as_user(() => match mishap {
+      :removed => io.remove("spool/state/lock")
+      :moved => io.rename("spool/state/lock", "spool/lock.old")
+      :replaced => io.save("spool/state/lock", "")
+    })
+
+    others = tasks.map_index(2, _ => start_spooler())
+    expect others.all(other => other.exit_code() == 1)
+    if phase is :idle { submit("ann@a") }
+    submit("ann@b")
+    expect sent() == "ann@a"
+
+    stop(first)
+    check_every_job_is_accounted_for(["ann@a", "ann@b"])
+    expect admin("history").stdout.count("  printed\n") == 2
+  })
+}
+
 // The variable's value at each start of the printer command, in order.
 fn sent_values(variable: Str) -> Text {
   entries = Exec.start_settings.flat_map(start => start.env.filter(entry => entry.name == variable))
