@@ -5,7 +5,7 @@
 2. The printer is shared by weight, counting the pages of every copy. Nobody's batch shuts me out, and no turn goes to someone who has nothing queued.
 3. A job that was cancelled is never sent to the printer.
 4. No job is sent twice, even after a crash or a power cut, on a disk that keeps what it has synced. Nor is one because the journal was moved, removed or emptied.
-5. Jobs are sent one at a time, and each one's outcome is recorded before the next starts.
+5. Jobs are sent one at a time, and each one's outcome is recorded before the next starts, even if state/lock is moved or removed.
 6. A job that the spooler has taken is never lost: it's queued, it's printing, or it has an outcome.
 7. A file that's written in place while the spooler is watching is never printed unless it has been renamed since, within the limits in README.md. That includes every one that came before SIGTERM or Ctrl-C.
 8. A complete file that I rename into place while the spooler is watching is taken, whatever had that name before.
@@ -43,6 +43,7 @@
 - `retry` waits for a file that's being taken, which gets the earlier number. If the spooler died while it was taking one, that file is numbered by the next run.
 - If the printer command exits with an error, the next job goes ahead, unless that sets off a pause. If it can't be started at all, that job fails and the spooler exits with 1, leaving the rest queued.
 - The spooler also exits with 1 if its disk fails or is full, if its journal is damaged, if incoming/ is moved or removed, or if another spooler has the folder. A wrong command line exits with 2.
+- The spooler that has the folder keeps it. A second is refused even if state/lock is gone, unless the first is an earlier version or state/unrenamed/ was removed too.
 - Only `run` refuses an emptied journal. It refuses any journal that lacks the record of a job whose file is kept, even a rejected one, unless that could be a file that a crash left unrecorded.
 - The administrator's commands need a spool folder that `run` has set up.
 - The journal keeps every job's record, and is never trimmed. Times are in UTC.

@@ -18,7 +18,7 @@ with Fs, Disk, Disks, FileInfo, FileControl = FakeDisk.new(),
 
 fn print_three_jobs(program: Setting) {
   folder = Spool.at("spool")
-  _lock = folder.set_up()
+  _locks = folder.set_up()
   var log = Journal.open(folder.journal())
   for id in 1..=3 {
     Fs.files["spool/state/jobs/{id}/doc"] = "hello".bytes

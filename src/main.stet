@@ -106,7 +106,7 @@ const stop_signals: [unix.SignalKind] = [:term, :int, :hup]
 
 fn run(folder: Spool, options: RunOptions) {
   device = Printer.find(options.printer.setting(), options.arguments, options.timeout else forever)
-  _lock = folder.set_up() catch io.Error { reason: :busy, .. } {
+  _locks = folder.set_up() catch io.Error { reason: :busy, .. } {
     fail error.other("another spooler is using this folder")
   }
 

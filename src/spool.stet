@@ -6,7 +6,7 @@
 //     state/jobs/next/    a file that a crash left unrecorded, whose number a retry then took
 //     state/unrenamed/    marks the files in incoming/ that were written in place
 //     state/no-jobs-yet   there until the first job is recorded
-//     state/lock          held by the running spooler
+//     state/lock          held by the running spooler, as is state/unrenamed/
 import error
 import file_details
 import io
@@ -32,11 +32,14 @@ fn Spool.no_jobs_yet(self) -> Path { "{@top}/state/no-jobs-yet" }
 // Anyone may add a file, but can't list the folder or touch another's.
 const drop_box_mode = 0o1733
 
-// Makes whatever is missing, and returns the lock. Fails as :busy if another spooler has it.
-pub fn Spool.set_up(self) -> io.Lock {
+// Makes whatever is missing, and returns the locks. Fails as :busy if another spooler has one.
+pub fn Spool.set_up(self) -> (io.Lock, io.Lock) {
   io.make_folders(@top)
   io.make_private_folders(@unrenamed())
-  lock = io.lock("{@top}/state/lock", 0s)
+
+  // The file may be removed as stale, so a folder is locked too. This is the private one that
+  // `lock_numbers` doesn't use. Earlier versions only know of the file.
+  locks = (io.lock("{@unrenamed()}/", 0s), io.lock("{@top}/state/lock", 0s))
 
   if not io.exists(@journal()) {
     if @has_had_journal() { fail Missing { path: @journal().display() } }
@@ -55,7 +58,7 @@ pub fn Spool.set_up(self) -> io.Lock {
     io.rename(draft, @incoming())
   }
 
-  lock
+  locks
 }
 
 // jobs/ is made after the journal. Earlier versions made it first, and incoming/ after.

@@ -58,6 +58,13 @@ spooler cancel 6
 spooler weight bo 2
 if spooler cancel 4 2>> log; then fail "a job that was printing was cancelled"; fi
 
+# Removing the lock doesn't let a second spooler in.
+rm spool/state/lock
+code=0
+timeout 20 "$PROGRAM" --spool spool run --printer cat 2>> log || code=$?
+[ $code = 1 ] || fail "a second spooler wasn't refused"
+shows queues 'printing *ann@a' || fail "the job that was printing was disturbed"
+
 # The job that a kill interrupts isn't sent again, and the rest carry on.
 kill -9 $pid
 wait $pid || true
