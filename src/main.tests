@@ -2219,6 +2219,18 @@ test "the user that a front end names isn't taken for a number of copies" {
   })
 }
 
+test "the user that a front end names isn't taken for a page count" {
+  with_machine(() => {
+    Exec.register("lp", Script {})
+    _ = start_spooler()
+    for name in ["j.5p.x@letter", "j.0p.x@note"] { submit(name) }
+    for name in ["j.1p.x@thesis.120p.pdf", "j.5p.x@a.pdf"] { submit(name, "%PDF") }
+    submit("j.5p.x@letter", owner: ann)
+    expect sent_ids() == "1 2 3 5" and sent_values("SPOOL_PAGES") == "1 1 120 5"
+    expect admin("history").stdout.contains("rejected: it isn't plain text, so its name needs")
+  })
+}
+
 test "a wrong number of copies is rejected, unless there's another reason" {
   with_machine(() => {
     _ = start_spooler()
@@ -2326,5 +2338,25 @@ test "a job that an earlier version took has one copy whatever its name, and so 
     expect admin("retry 1") == CommandResult { stdout: queued_again(1, 3) }
     wait(print_time)
     expect sent_ids() == "2 3" and sent_copies() == "1 1"
+  })
+}
+
+// As the last version that looked for a page count before the @ recorded them.
+const journal_with_users_pages = [
+  `ad07bb4f {"time":"2027-01-07T18:00:00Z","event":{"queued":{"id":1,"user":"j.5p.x","name":"j.5p.x@letter","pages":5,"copies":1}}}`,
+  `5d040c07 {"time":"2027-01-07T18:00:00Z","event":{"started":1}}`,
+  `7889fc18 {"time":"2027-01-07T18:00:00Z","event":{"finished":[1,{"exited":1}]}}`,
+  `e729cbb1 {"time":"2027-01-07T18:00:00Z","event":{"queued":{"id":2,"user":"j.5p.x","name":"j.5p.x@letter","pages":5,"copies":1}}}`,
+]
+
+test "a job that got its pages from its user's name keeps them, and so does its retry" {
+  with_machine(() => {
+    stop(start_spooler())
+    write_file("spool/state/journal", journal_with_users_pages.join("\n") + "\n")
+    for id in [1, 2] { write_file("spool/state/jobs/{id}/j.5p.x@letter", "hello\n") }
+    _ = start_spooler()
+    expect admin("retry 1") == CommandResult { stdout: queued_again(1, 3) }
+    wait(print_time)
+    expect sent_ids() == "2 3" and sent_values("SPOOL_PAGES") == "5 5"
   })
 }
