@@ -394,7 +394,12 @@ fn Intake.examine(self, id: Int, name: Str) -> Event {
         and (Intake.check_document failed or pages.copies failed))
   }
 
-  // The copies are read from the user's own name for the file, and any other reason comes first.
+  // The pages are read from the user's own name for the file, and never from the user's name.
+  claim before pages.count(read, _) {
+    last FrontEnds.user_and_name(_, _, name) returned (_, own_name) and read == own_name
+  }
+
+  // So are the copies, and any other reason for a rejection comes first.
   claim before pages.copies(read) {
     Intake.check_document returned _
       and last FrontEnds.user_and_name(_, _, name) returned (_, own_name)
