@@ -29,7 +29,7 @@
 - A page of text is 66 lines of 80 columns, or ends at a form feed.
 - Weights and the page counts of one copy are from 1 to 1,000,000,000. A user's weight is 1 until it's set, and a change counts from the next turn.
 - A file with a wrong number of copies is only rejected for that if there's no other reason. Only the first number in its name counts, even if it's wrong and a later one isn't.
-- A page count is looked for in a front end's whole file name, though a number of copies is only looked for after `ann@`.
+- A job keeps the pages that it was taken with, and so does its retry, even if an earlier version read them from its user's name.
 - A job that a version without copies recorded has one copy, whatever its name, and so has its retry. A file that such a version moved but died before recording isn't a job yet, so it gets the copies that its name asks for.
 - A lower weight counts against the pages already sent in the current round. Someone who printed 90 pages at weight 100 and is put back to 1 waits for 90 pages of each other user's.
 - In a tie, the turn goes to the user whom the spooler has known longest.

@@ -409,7 +409,7 @@ fn Intake.examine(self, id: Int, name: Str) -> Event {
   path = @spool.job_file(id, name)
   details = file_details.metadata(path, follow: false) else fail io.error(path, :missing)
   (user, own_name) = @front_ends.user_and_name(details.user, name)
-  page_count = @check_document(id, name, details) catch Unfit { reason } {
+  page_count = @check_document(id, name, own_name, details) catch Unfit { reason } {
     return :rejected(Rejection { id, user, name, reason })
   }
 
@@ -422,7 +422,7 @@ fn Intake.examine(self, id: Int, name: Str) -> Event {
 
 type Unfit { reason: Text }
 
-fn Intake.check_document(self, id: Int, name: Str, details: unix.Metadata) -> Pages {
+fn Intake.check_document(self, id: Int, name: Str, own_name: Str, details: unix.Metadata) -> Pages {
   claim if succeeds {
     details.kind is :file and details.links <= 1 and io.File.sync returned _
   }
@@ -447,7 +447,7 @@ fn Intake.check_document(self, id: Int, name: Str, details: unix.Metadata) -> Pa
 
     document = @spool.open_document(id, name)
     document.sync()  // Its user needn't have.
-    pages.count(name, document)
+    pages.count(own_name, document)
   } catch e {
     match e {
       pages.Problem(problem) => fail Unfit { reason: problem.message }
