@@ -1,5 +1,9 @@
 # Notes
 
+## Open questions
+- Should a file that's renamed while open, then closed, and then overwritten before it's taken be ignored too? The rule only names a close before the rename, so this one is printed once it's closed.
+- Should a spooler without root's rights remember across a restart that a file was open? It doesn't, so the next run takes that file at once.
+
 ## Rules that must always hold
 1. My file isn't taken while it has a temporary name, or while I'm still writing it, within the limits in README.md.
 2. The printer is shared by weight, counting the pages of every copy. Nobody's batch shuts me out, and no turn goes to someone who has nothing queued.
@@ -17,7 +21,7 @@
 - A name that begins with a dot is temporary too.
 - A file that's linked into incoming/ under a final name, or moved there from another disk, counts as written in place. What the spooler has seen of such a file holds across restarts and power cuts.
 - Linux reports a new modification time alone, as from `touch -m`, as a write. So that gets a submitted file ignored, though a plain `touch` or a `chmod` doesn't.
-- If a file is written in place and replaced before the spooler reads of either, and the rename is lost to an overflow or a kill, the new file is ignored in the old one's place. In the same way, one can wait in the place of a file that was open.
+- If a file is written in place and replaced before the spooler reads of either, and the rename is lost to an overflow, a kill or the last moments of a stop, the new file is ignored in the old one's place. In the same way, one can wait in the place of a file that was open.
 - A stop notes a backlog of at least 40,000 changes, where Linux queues 16,384 by default. It then goes on to later changes for about a second, and finishes those that it has read.
 - A file that's renamed while it's still open for writing waits until it's closed. A spooler that isn't root goes by the changes that it has seen: a file waits if it was created in incoming/, written to and not yet closed, or if it was written to after its rename. After an overflow, a rename ends that wait, unless the file has been seen written to since.
 - A file that's opened for writing at the very moment that it's taken, or cut short while its pages are counted, is rejected, and the history says why.
@@ -44,6 +48,7 @@
 - If the printer command exits with an error, the next job goes ahead, unless that sets off a pause. If it can't be started at all, that job fails and the spooler exits with 1, leaving the rest queued.
 - The spooler also exits with 1 if its disk fails or is full, if its journal is damaged, if incoming/ is moved or removed, or if another spooler has the folder. A wrong command line exits with 2.
 - The spooler that has the folder keeps it. A second is refused even if state/lock is gone, unless the first is an earlier version or state/unrenamed/ was removed too.
+- A missing journal is refused in any folder that has been set up, even one with no jobs, since it may have held a pause.
 - Only `run` refuses an emptied journal. It refuses any journal that lacks the record of a job whose file is kept, even a rejected one, unless that could be a file that a crash left unrecorded.
 - The administrator's commands need a spool folder that `run` has set up.
 - The journal keeps every job's record, and is never trimmed. Times are in UTC.
