@@ -1309,6 +1309,8 @@ fn check_outlasts(fates: [Fate], mishap: Mishap, is_running: Bool, attempts: [At
       :emptied => as_user(() => io.open_to_write("spool/state/journal").resize(0))
     }
 
+    // With no jobs it hasn't read the pause yet, so the journal is just as it last saw it.
+    if is_running and mishap is :emptied and fates.is_empty() { return stop(spooler) }
     if is_running { expect spooler.wait_for_exit(2s) == 1 }
     if mishap is :emptied and kept_folders() == "" { return stop(start_spooler()) }
     for attempt in attempts {
@@ -1340,6 +1342,10 @@ test "no job is sent again or forgotten because the journal was moved or emptied
 
 test "a lone first job isn't mistaken for a file that a crash left unrecorded" {
   check_outlasts([each(Fate.all)], each(Mishap.all), each(false, true), [:pause])
+}
+
+test "a folder with just a pause needs its journal too, though that may be empty" {
+  check_outlasts([], each(Mishap.all), each(false, true), [:pause])
 }
 
 test "a first file that a spooler took and died before recording is printed, whatever its version" {
