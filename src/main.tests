@@ -22,8 +22,11 @@ fn with_machine(scene: fn()) {
   })
 }
 
-fn start_spooler(program: Str = "lp") -> HostProcess {
-  spooler = start_command("-s spool run --front-end www --printer {program} --timeout 10m")
+fn start_spooler(
+  options: Str = "--front-end www --timeout 10m",
+  printer: Str = "lp",
+) -> HostProcess {
+  spooler = start_command("-s spool run --printer {printer} {options}")
   wait(1s)
   spooler
 }
@@ -165,16 +168,40 @@ test "a file that's being written in place is still ignored if it's closed after
   })
 }
 
-type Meddling = nothing | write | overwrite | chmod | chown | set_times
+// What can be done to a file without renaming it. Many of these leave it looking as it did.
+type Touch =
+  | nothing
+  | append
+  | overwrite
+  | rewrite  // with the bytes that it has
+  | make_private
+  | make_public
+  | give_to_ann
+  | give_to_root
+  | set_old_times
+  | set_same_times
+  | link
+  | unlink
 
-fn meddle(path: Path, meddling: Meddling) {
-  as_user(() => match meddling {
-    :nothing => {}
-    :write => io.open_to_write(path).add(" and the second")
-    :overwrite => io.open_to_write(path).write_at(0, "THE")
-    :chmod => file_details.chmod(path, 0o604)
-    :chown => file_details.chown(path, ann, none)
-    :set_times => file_details.set_times(path, FileTime.from_seconds(1), FileTime.from_seconds(1))
+fn touch(name: Str, how: Touch) {
+  as_user(() => {
+    path = incoming(name)
+    details = file_details.metadata(path, follow: false) else panic("it's gone")
+    long_ago = FileTime.from_seconds(1)
+    match how {
+      :nothing => {}
+      :append => io.open_to_write(path).add(" and the second")
+      :overwrite => io.open_to_write(path).write_at(0, "THE")
+      :rewrite => io.open_to_write(path).write_at(0, io.read(path))
+      :make_private => file_details.chmod(path, 0o600)
+      :make_public => file_details.chmod(path, 0o644)
+      :give_to_ann => file_details.chown(path, ann, none)
+      :give_to_root => file_details.chown(path, 0, none)
+      :set_old_times => file_details.set_times(path, long_ago, long_ago)
+      :set_same_times => file_details.set_times(path, details.modified, details.accessed)
+      :link => if details.links == 1 { file_details.make_hard_link(path, incoming("link.tmp")) }
+      :unlink => io.remove(incoming("link.tmp"))
+    }
   })
 }
 
@@ -185,7 +212,7 @@ test "a change to a file that was written in place isn't mistaken for a rename a
     as_user(() => io.sync(incoming("essay")))
     wait(1s)
     end(spooler, each(Ending.all))
-    meddle(incoming("essay"), each(Meddling.all))
+    touch("essay", each(Touch.all))
     for _ in 0..2 {
       later = start_spooler()
       expect not is_accepted("essay") and later.stderr().contains("ignoring essay")
@@ -193,6 +220,7 @@ test "a change to a file that was written in place isn't mistaken for a rename a
     }
 
     _ = start_spooler()
+    touch("essay", :unlink)
     rename_away_and_back("essay")
     wait(1s)
     expect sent() == "essay"
@@ -213,10 +241,10 @@ fn start_with_half_report() -> HostProcess {
   spooler
 }
 
-fn start_and_check_report_is_ignored() -> HostProcess {
+fn start_and_check_report_is_ignored(contents: Str = "half") -> HostProcess {
   spooler = start_spooler()
   expect sent() == "" and admin("history").stdout.lines().size <= 1
-  expect read_file("spool/incoming/report") == "half"
+  expect read_file("spool/incoming/report") == contents
   expect spooler.stderr().contains("ignoring report until it's renamed")
   spooler
 }
@@ -353,35 +381,11 @@ test "a file that's ignored after a kill is still ignored after a power cut" {
   })
 }
 
-// What can be done to a file without renaming it. Many of these leave it looking as it did.
-type Touch =
-  | chmod(is_private: Bool)
-  | chown(is_anns: Bool)
-  | set_times(is_same: Bool)
-  | link
-  | unlink
-  | rewrite
-
-fn touch_report(touch: Touch) {
-  as_user(() => {
-    report = incoming("report")
-    details = file_details.metadata(report, follow: false) else panic("it's gone")
-    match touch {
-      :chmod(is_private) => file_details.chmod(report, if is_private { 0o600 } else { 0o644 })
-      :chown(is_anns) => file_details.chown(report, if is_anns { ann } else { 0 }, none)
-      :set_times(is_same) => {
-        modified = if is_same { details.modified } else { FileTime.from_seconds(1) }
-        file_details.set_times(report, modified, details.accessed)
-      }
-      :link => if details.links == 1 { file_details.make_hard_link(report, incoming("link.tmp")) }
-      :unlink => io.remove(incoming("link.tmp"))
-      :rewrite => {
-        file = io.open_to_write(report)
-        file.write_at(0, "half")
-        file.sync()
-      }
-    }
-  })
+// Returns what the report then holds. That's on the disk, so a power cut can't change it.
+fn touch_report(how: Touch) -> Text {
+  touch("report", how)
+  if how is :append | :overwrite | :rewrite { as_user(() => io.sync(incoming("report"))) }
+  read_file("spool/incoming/report") else panic("it's gone")
 }
 
 data Outage { earlier: Touch, ending: Ending, meanwhile: [Touch; 2] }
@@ -393,7 +397,7 @@ test "a file that was written in place waits for a rename, whatever else is done
 ) {
   set_time_limit(120s)
   with_machine(() => {
-    var spooler = start_with_half_report()
+    var spooler = start_with_half_report(), contents = "half"
 
     // Stet won't let the test write to a linked or foreign file in a folder that's open to all.
     as_user(() => {
@@ -402,13 +406,13 @@ test "a file that was written in place waits for a rename, whatever else is done
     })
 
     for outage in outages {
-      touch_report(outage.earlier)
+      contents = touch_report(outage.earlier)
       end(spooler, outage.ending)
-      for touch in outage.meanwhile { touch_report(touch) }
-      spooler = start_and_check_report_is_ignored()
+      for how in outage.meanwhile { contents = touch_report(how) }
+      spooler = start_and_check_report_is_ignored(contents)
     }
 
-    touch_report(:unlink)
+    touch("report", :unlink)
     match remedy {
       :away_and_back => rename_away_and_back("report")
       :new_name => as_user(() => io.rename(incoming("report"), incoming("report2")))
@@ -417,7 +421,7 @@ test "a file that was written in place waits for a rename, whatever else is done
 
     wait(1s)
     name = if remedy is :new_name { "report2" } else { "report" }
-    check_only_job_is(name, if remedy is :new_file { "whole" } else { "half" })
+    check_only_job_is(name, if remedy is :new_file { "whole" } else { contents })
   })
 }
 
@@ -723,7 +727,7 @@ test "a file that's renamed too early is still accepted if it's closed after a r
       () => {
         wait(5s)
         as_user(() => io.rename(incoming("essay.tmp"), incoming("essay")))
-        meddle(incoming("essay"), :chmod)
+        touch("essay", :make_private)
         wait(1s)
         stop(first)
         _ = start_spooler()
@@ -1116,7 +1120,7 @@ test "a printer command that's missing is refused before any job is taken" {
     stop(start_spooler())
     submit("ann@1")
     Exec.only_scripts = true
-    expect start_spooler("typo").exit_code() == 1
+    expect start_spooler(printer: "typo").exit_code() == 1
     expect read_file("spool/incoming/ann@1") is not none
   })
 }
@@ -1517,7 +1521,7 @@ test "whatever fails, a file that was seen being written in place is never taken
     write_in_place("essay")
     wait(1s)
     stop(first)
-    meddle(incoming("essay"), :write)
+    touch("essay", :append)
     simulate(() => {
       spooler = start_spooler()
       spooler.signal(:term)
@@ -1701,12 +1705,6 @@ test "whatever fails, a resume is made in full or not at all" {
 
 const jammed = Script { code: 1 }
 
-fn start_with(options: Str) -> HostProcess {
-  spooler = start_command("-s spool run --printer lp {options}")
-  wait(1s)
-  spooler
-}
-
 fn is_paused_after(ids: Str) -> Bool {
   pause_line() is some(line) and line.ends_with("Z after these jobs failed: {ids}")
 }
@@ -1723,7 +1721,7 @@ fn waiting_ids() -> Text {
 // Leaves the spooler running and paused, with jobs 1, 5 and 2 failed, and 3, 4 and 6 waiting.
 fn pause_on_dead_printer() {
   Exec.register("lp", jammed)
-  first = start_with("--pause-after 3")
+  first = start_spooler("--pause-after 3")
   succeed("pause")
   for name in ["ann@1", "ann@2", "ann@3", "ann@4", "bob@5", "bob@6"] { submit(name, "from {name}") }
   expect sent() == "" and pause_line() == "paused since 2027-03-01T09:00:01Z by an administrator"
@@ -1735,7 +1733,7 @@ fn pause_on_dead_printer() {
   expect first.stderr().ends_with("job 2 of ann: failed: exit code 1\n{line}\n")
 
   first.signal(:kill)
-  second = start_with("--pause-after 3")
+  second = start_spooler("--pause-after 3")
   wait(print_time)
   expect second.stderr() == "{line}\n" and sent_ids() == "1 5 2"
 }
@@ -1754,7 +1752,7 @@ test "a printed job or a resume clears the count, and an interruption or a resta
     hangs = Script { steps: [:sleep(1h)] }
     for script in [jammed, Script {}, jammed, hangs, hangs] { Exec.register_once("lp", script) }
     Exec.register("lp", jammed)
-    first = start_with("--pause-after 2 --timeout 2s")
+    first = start_spooler("--pause-after 2 --timeout 2s")
     succeed("pause")
     for number in 1..=7 { submit("ann@{number}") }
     succeed("resume")
@@ -1762,7 +1760,7 @@ test "a printed job or a resume clears the count, and an interruption or a resta
     expect sent_ids() == "1 2 3 4"
 
     first.signal(:kill)
-    _ = start_with("--pause-after 2 --timeout 2s")
+    _ = start_spooler("--pause-after 2 --timeout 2s")
     wait(10s)
     expect sent_ids() == "1 2 3 4 5" and is_paused_after("3 5")
     succeed("resume")
@@ -1774,7 +1772,7 @@ test "a printed job or a resume clears the count, and an interruption or a resta
 test "a resume that ends no pause doesn't clear the count" {
   with_machine(() => {
     Exec.register("lp", jammed)
-    _ = start_with("--pause-after 2")
+    _ = start_spooler("--pause-after 2")
     submit("ann@1")
     succeed("resume")
     submit("ann@2")
@@ -1785,7 +1783,7 @@ test "a resume that ends no pause doesn't clear the count" {
 test "a failure during a pause leaves it its time and reason" {
   with_machine(() => {
     Exec.register("lp", Script { code: 1, steps: [:sleep(print_time)] })
-    spooler = start_with("--pause-after 1")
+    spooler = start_spooler("--pause-after 1")
     submit("ann@1")
     succeed("pause")
     wait(print_time)
@@ -1800,7 +1798,7 @@ test "whatever fails, no job starts after the failure that pauses the printer" {
     leave_jobs_waiting()
     Exec.register("lp", jammed)
     simulate(() => {
-      spooler = start_with("--pause-after 1 --timeout 10m")
+      spooler = start_spooler("--pause-after 1 --timeout 10m")
       spooler.signal(:term)
       _ = spooler.wait_for_exit(1h)
     })
@@ -1923,7 +1921,7 @@ test "failures count without a limit, and a retry that fails can be retried" {
     expect sent_ids() == "1 2 3 4 5" and pause_line() is none
     stop(first)
     expect admin("retry 3") == CommandResult { stdout: queued_again(3, 6) }
-    _ = start_with("--pause-after 2")
+    _ = start_spooler("--pause-after 2")
     expect sent_ids() == "1 2 3 4 5 6" and is_paused_after("1 2 3 4 5 6")
     expect admin("retry 6") == CommandResult { stdout: queued_again(6, 7) }
     expect read_file("spool/state/jobs/7/ann@3") == "hello\n"
@@ -2159,7 +2157,7 @@ test "jobs that failed under an earlier version count toward a pause, and can be
     write_file("spool/state/jobs/2/ann@2", "hello")
     expect admin("retry 2") == CommandResult { stdout: queued_again(2, 3) }
     Exec.register("lp", jammed)
-    _ = start_with("--pause-after 3")
+    _ = start_spooler("--pause-after 3")
     expect sent() == "ann@2" and is_paused_after("1 2 3")
   })
 }
@@ -2311,7 +2309,7 @@ test "a job keeps its copies if the next run has other front ends" {
     submit("j.5c.x@letter.2c", owner: 33)
     stop(first)
     succeed("resume")
-    _ = start_with("")
+    _ = start_spooler("")
     expect sent_copies() == "2"
   })
 }
