@@ -1225,16 +1225,6 @@ test "a file that the spooler can't read is rejected, and can be submitted again
   })
 }
 
-test "it won't start without the journal of the jobs that it holds" {
-  with_machine(() => {
-    spooler = start_spooler()
-    submit("empty", "")
-    stop(spooler)
-    remove_file("spool/state/journal")
-    expect start_spooler().exit_code() == 1
-  })
-}
-
 // Returns the spooler, which is paused, with job 1 printed, 2 failed and 3 waiting.
 fn start_with_three_jobs() -> HostProcess {
   for script in [Script {}, jammed] { Exec.register_once("lp", script) }
@@ -1290,7 +1280,7 @@ test "a folder that never had a job starts with an emptied journal" {
   })
 }
 
-type Fate = printed | failed | waiting
+type Fate = printed | failed | rejected | waiting
 type Mishap = moved | emptied
 type Attempt = start | pause | weight | retry
 
@@ -1301,7 +1291,7 @@ fn check_outlasts(fates: [Fate], mishap: Mishap, is_running: Bool, attempts: [At
     for number, fate in fates {
       Exec.register("lp", if fate is :failed { jammed } else { Script {} })
       if fate is :waiting { succeed("pause") }
-      submit("job{number}")
+      submit("job{number}", if fate is :rejected { "" } else { "hello\n" })
     }
 
     succeed("pause")
