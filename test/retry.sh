@@ -1,36 +1,19 @@
 #!/bin/sh
 # Takes the built program, $PROGRAM, from a dead printer to every job printed.
 set -eu
+. "$(dirname "$0")/helpers.sh"
+await_seconds=120
 batch=${BATCH:-400}
 
-spooler() { "$PROGRAM" --spool spool "$@"; }
-fail() { echo "$*"; tail -n 5 log; exit 1; }
-
-# Waits up to two minutes for a command to succeed.
-await() {
-  for _ in $(seq 2400); do
-    if "$@" > /dev/null 2>&1; then return; fi
-    sleep 0.05
-  done
-  fail "timed out waiting for: $*"
-}
-
-shows() { spooler "$1" | grep -q -- "$2"; }
 has_logged() { [ "$(grep -c -- "$2" log)" -ge "$1" ]; }
-submit() { echo "$1" > spool/incoming/draft.tmp && mv spool/incoming/draft.tmp "spool/incoming/$1"; }
 
 # This printer dies of a signal while there's a file named dead.
 printer='[ ! -e dead ] || kill -9 $$; echo "$SPOOL_JOB $SPOOL_USER $SPOOL_NAME $(cat)" >> paper'
 
-start() {
-  "$PROGRAM" --spool spool run --printer sh "$@" -- -c "$printer" 2>> log &
-  pid=$!
-  await test -d spool/incoming
-}
+start_with_limit() { start --pause-after "$1" --printer sh -- -c "$printer"; }
 
-trap 'kill -9 $pid 2> /dev/null || true' EXIT
 touch dead
-start --pause-after 3
+start_with_limit 3
 spooler pause
 for name in ann@1 ann@2 ann@3 ann@4 bob@5 bob@6; do submit $name; done
 await shows queues bob@6
@@ -42,7 +25,7 @@ line=$(spooler queues | head -n 1)
 await has_logged 1 "^$line\$"
 kill -9 $pid
 wait $pid || true
-start --pause-after 3
+start_with_limit 3
 await has_logged 2 "^$line\$"
 
 # Only one of ten retries at once goes through.
@@ -61,13 +44,12 @@ spooler resume
 await has_logged 6 ': printed$'
 [ "$(cut -d ' ' -f 1 paper | xargs)" = "6 3 8 4 7 9" ] || fail "wrong order: $(cat paper)"
 grep -qx '8 bob bob@5 bob@5' paper || fail "job 8 isn't job 5 again"
-kill $pid
-wait $pid
+stop
 
 # A whole batch fails, and the pause lists all of it.
 rm paper log
 touch dead
-start --pause-after "$batch"
+start_with_limit "$batch"
 for number in $(seq "$batch"); do submit "ann@old$number"; done
 failed=$(seq 10 $((batch + 9)) | xargs)
 await grep '^paused since' log
@@ -83,8 +65,7 @@ submitter=$!
 spooler retry $failed > /dev/null
 wait $submitter
 await has_logged $((batch * 2)) ': printed$'
-kill $pid
-wait $pid
+stop
 [ "$(wc -l < paper)" = $((batch * 2)) ] || fail "a job was sent twice"
 [ "$(awk '$3 == $4 && index($3, $2) == 1 { print $3 }' paper | sort -u | wc -l)" = $((batch * 2)) ] \
   || fail "a job had another's document"

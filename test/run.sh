@@ -1,34 +1,15 @@
 #!/bin/sh
 # Runs the built program, $PROGRAM, with real files, processes and signals.
 set -eu
-
-spooler() { "$PROGRAM" --spool spool "$@"; }
-fail() { echo "$*"; cat log; exit 1; }
-
-# Waits up to 30 seconds for a command to succeed.
-await() {
-  for _ in $(seq 600); do
-    if "$@" > /dev/null 2>&1; then return; fi
-    sleep 0.05
-  done
-  fail "timed out waiting for: $*"
-}
-
-shows() { spooler "$1" | grep -q -- "$2"; }
-submit() { echo "$1" > spool/incoming/draft.tmp && mv spool/incoming/draft.tmp "spool/incoming/$1"; }
+. "$(dirname "$0")/helpers.sh"
 
 # This printer logs each job and its text, and is jammed while there's a file named jam.
 printer='echo "$SPOOL_JOB $SPOOL_USER $SPOOL_PAGES $(cat | xargs)" >> paper
   while [ -e jam ]; do sleep 0.05; done'
 
-start() {
-  "$PROGRAM" --spool spool run --printer sh -- -c "$printer" 2>> log &
-  pid=$!
-  await test -d spool/incoming
-}
+start_printing() { start --printer sh -- -c "$printer"; }
 
-trap 'kill -9 $pid 2> /dev/null || true' EXIT
-start
+start_printing
 [ "$(stat -c %a spool/incoming spool/state | xargs)" = "1733 700" ] || fail "wrong modes"
 submit ann@first
 await grep -x '1 ann 1 ann@first' paper
@@ -69,7 +50,7 @@ shows queues 'printing *ann@a' || fail "the job that was printing was disturbed"
 kill -9 $pid
 wait $pid || true
 rm jam
-start
+start_printing
 await shows history 'ann@d *printed'
 order=$(tail -n +4 paper | cut -d ' ' -f 4 | xargs)
 [ "$order" = "ann@a bo@a bo@b ann@b bo@c bo@d ann@d" ] || fail "wrong order: $order"
@@ -93,15 +74,14 @@ echo half >&3
 echo mistake > spool/incoming/ann@redone
 await grep 'ignoring .*ann@slow-copy' log
 await grep 'ignoring .*ann@redone' log
-kill $pid
-wait $pid
+stop
 
 # This one is put right while the spooler is stopped, and may well get the same inode number. It can
 # only be told from the first on a disk that gives times of creation.
 [ "$(stat -c %W spool/incoming/ann@redone)" != 0 ] || ln spool/incoming/ann@redone old-inode
 rm spool/incoming/ann@redone
 submit ann@redone
-start 3>&-
+start_printing 3>&-
 await shows history 'ann@redone *printed'
 echo whole >&3
 exec 3>&-
@@ -109,15 +89,12 @@ submit ann@after
 await shows history 'ann@after *printed'
 [ -f spool/incoming/ann@slow-copy ] || fail "a file that was open across a restart was taken"
 
-kill $pid
-wait $pid
+stop
 
 # A timeout stops all that the command started.
-"$PROGRAM" --spool spool run --timeout 1s --printer sh -- -c '(sleep 2; touch late) &' 2>> log &
-pid=$!
+start --timeout 1s --printer sh -- -c '(sleep 2; touch late) &'
 submit ann@slow
 await shows history 'ann@slow .*too long'
 sleep 2
 [ ! -e late ] || fail "a process outlived its job"
-kill $pid
-wait $pid
+stop
