@@ -7,66 +7,24 @@ import fcntl
 import os
 import random
 import signal
-import subprocess
+import sys
 import time
 
-PROGRAM = os.environ["PROGRAM"]
-PRINTER = "cat; while [ -e jam ]; do sleep 0.05; done"
+sys.dont_write_bytecode = True
+from helpers import running
 
 
-class Spooler:
-    def __init__(self, folder):
-        self.folder = folder
-        self.process = subprocess.Popen(
-            [PROGRAM, "--spool", folder, "run", "--printer", "sh", "--", "-c", PRINTER],
-            stdout=subprocess.DEVNULL,
-            stderr=open(f"{folder}.log", "w"),
-        )
-
-    def incoming(self, name):
-        return f"{self.folder}/incoming/{name}"
-
-    def wait_until(self, what, is_done, seconds=120):
-        deadline = time.monotonic() + seconds
-        while not is_done():
-            assert self.process.poll() is None, f"it exited: {self.log()[-300:]}"
-            assert time.monotonic() < deadline, f"timed out waiting until {what}"
-            time.sleep(0.001)
-
-    def log(self):
-        with open(f"{self.folder}.log") as log:
-            return log.read()
-
-    def outcome(self, name):
-        history = subprocess.check_output([PROGRAM, "--spool", self.folder, "history"], text=True)
-        rows = [line.split(maxsplit=5) for line in history.splitlines()]
-        return next((row[5] for row in rows if row[4] == name), None)
-
-    def submit(self, name, contents="hello\n"):
-        """Returns a descriptor that has the file open for reading."""
-        draft = self.incoming("draft.tmp")
-        with open(draft, "w") as file:
-            file.write(contents)
-        kept = os.open(draft, os.O_RDONLY)
-        os.rename(draft, self.incoming(name))
-        return kept
-
-    def check_prints(self, name):
-        os.close(self.submit(name))
-        self.wait_until(f"{name} is printed", lambda: self.outcome(name) == "printed")
+def submit_and_keep(spooler, name, contents="hello\n"):
+    """Returns a descriptor that has the file open for reading."""
+    spooler.write("draft.tmp", contents)
+    kept = os.open(spooler.incoming("draft.tmp"), os.O_RDONLY)
+    os.rename(spooler.incoming("draft.tmp"), spooler.incoming(name))
+    return kept
 
 
-@contextlib.contextmanager
-def running(folder):
-    spooler = Spooler(folder)
-    try:
-        spooler.wait_until("it's set up", lambda: os.path.isdir(spooler.incoming("")))
-        spooler.check_prints("first")
-        yield spooler
-        spooler.process.terminate()
-        assert spooler.process.wait(60) == 0
-    finally:
-        spooler.process.kill()
+def check_prints(spooler, name):
+    spooler.submit(name, "hello\n")
+    spooler.wait_until(f"{name} is printed", lambda: spooler.outcome(name) == "printed")
 
 
 def cut_short_while_counted(spooler):
@@ -75,10 +33,10 @@ def cut_short_while_counted(spooler):
             return int(counts.readline().split()[1])
 
     before = bytes_read()
-    kept = spooler.submit("essay", "line\n" * 20_000_000)
+    kept = submit_and_keep(spooler, "essay", "line\n" * 20_000_000)
     spooler.wait_until("it's being counted", lambda: bytes_read() > before + 1_000_000)
     os.truncate(f"/proc/self/fd/{kept}", 5)
-    spooler.check_prints("next")
+    check_prints(spooler, "next")
     spooler.wait_until("it has an outcome", lambda: spooler.outcome("essay"))
 
 
@@ -90,45 +48,43 @@ def lease(kept):
 
 def check_prints_promptly(spooler, name):
     start = time.monotonic()
-    spooler.check_prints(name)
+    check_prints(spooler, name)
     seconds = time.monotonic() - start
     assert seconds < 20, f"a lease held up another job for {seconds:.0f} s"
 
 
 def leased_in_incoming(spooler):
-    spooler.process.send_signal(signal.SIGSTOP)
-    os.waitid(os.P_PID, spooler.process.pid, os.WSTOPPED)
-    renamed = spooler.submit("renamed")
-    in_place = os.open(spooler.incoming("in-place"), os.O_RDONLY | os.O_CREAT)
-    lease(renamed)
-    lease(in_place)
-    spooler.process.send_signal(signal.SIGCONT)
+    with spooler.suspended():
+        renamed = submit_and_keep(spooler, "renamed")
+        in_place = os.open(spooler.incoming("in-place"), os.O_RDONLY | os.O_CREAT)
+        lease(renamed)
+        lease(in_place)
     check_prints_promptly(spooler, "next")
     os.close(renamed)
     spooler.wait_until("it's printed after all", lambda: spooler.outcome("renamed") == "printed")
 
 
 def leased_while_queued(spooler):
-    open("jam", "w").close()
-    os.close(spooler.submit("jammed"))
-    kept = spooler.submit("essay")
-    os.close(spooler.submit("behind"))
-    spooler.wait_until("all are taken", lambda: not os.listdir(spooler.incoming("")))
-    lease(kept)
-    os.remove("jam")
+    with spooler.jammed():
+        spooler.submit("jammed", "hello\n")
+        kept = submit_and_keep(spooler, "essay")
+        spooler.submit("behind", "hello\n")
+        spooler.wait_until("all are taken", lambda: not os.listdir(spooler.incoming("")))
+        lease(kept)
     check_prints_promptly(spooler, "next")
     assert spooler.outcome("essay") == "failed: can't read its file: it's busy"
 
 
 def random_meddling(spooler):
     chance = random.Random(1)
-    kept = [spooler.submit("a")]
+    kept = [submit_and_keep(spooler, "a")]
 
     def path():
         return spooler.incoming(chance.choice(["a", "b", "c.tmp"]))
 
     def submit():
-        kept.append(spooler.submit(chance.choice("ab"), "x" * chance.choice([0, 1, 1_000_000])))
+        name, size = chance.choice("ab"), chance.choice([0, 1, 1_000_000])
+        kept.append(submit_and_keep(spooler, name, "x" * size))
         if len(kept) > 4:
             os.close(kept.pop(0))
 
@@ -164,7 +120,7 @@ def random_meddling(spooler):
         with contextlib.suppress(OSError):  # Many don't fit what's in the folder just then.
             chance.choice(actions)()
 
-    spooler.check_prints("next")
+    check_prints(spooler, "next")
 
 
 for case in [cut_short_while_counted, leased_in_incoming, leased_while_queued, random_meddling]:

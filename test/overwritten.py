@@ -5,7 +5,7 @@ import subprocess
 import sys
 
 sys.dont_write_bytecode = True
-from watched import running
+from helpers import running
 
 with running("busy") as spooler:
     with spooler.suspended():

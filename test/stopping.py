@@ -10,7 +10,7 @@ import threading
 import time
 
 sys.dont_write_bytecode = True
-from watched import QUEUE_SIZE, running
+from helpers import QUEUE_SIZE, running
 
 
 def fill_queue(spooler, chance):

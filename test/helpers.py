@@ -1,11 +1,15 @@
-# Runs the built program, $PROGRAM, for the scripts that need Linux's real queue of changes.
+# Helpers for the Python scripts, which run the built program, $PROGRAM, each in a folder of its own.
 import contextlib
 import os
 import signal
 import subprocess
 import time
 
-PRINTER = '[ "$SPOOL_NAME" = big ] || cat >> "paper/$SPOOL_NAME"'
+COMMAND = [os.environ["PROGRAM"], "--spool", "spool"]
+
+# It's jammed while there's a file named jam.
+PRINTER = """[ "$SPOOL_NAME" = big ] || cat >> "paper/$SPOOL_NAME"
+    while [ -e jam ]; do sleep 0.05; done"""
 
 with open("/proc/sys/fs/inotify/max_queued_events") as setting:
     QUEUE_SIZE = int(setting.read())
@@ -20,7 +24,7 @@ class Spooler:
     def start(self):
         printer = ["--printer", "sh", "--", "-c", PRINTER]
         self.process = subprocess.Popen(
-            [*self.wrapper, os.environ["PROGRAM"], "--spool", "spool", "run", *printer],
+            [*self.wrapper, *COMMAND, "run", *printer],
             cwd=self.folder,
             stderr=open(f"{self.folder}/log", "a"),
             # A script that's run in the background passes on an ignored Ctrl-C.
@@ -40,6 +44,11 @@ class Spooler:
         with open(f"{self.folder}/log") as log:
             return log.read()
 
+    def outcome(self, name):
+        history = subprocess.check_output([*COMMAND, "history"], cwd=self.folder, text=True)
+        rows = [line.split(maxsplit=5) for line in history.splitlines()]
+        return next((row[5] for row in rows if row[4] == name), None)
+
     def wait_until(self, what, is_done):
         deadline = time.monotonic() + 120
         while not is_done():
@@ -54,6 +63,15 @@ class Spooler:
     def submit(self, name, contents):
         self.write("draft.tmp", contents)
         os.rename(self.incoming("draft.tmp"), self.incoming(name))
+
+    @contextlib.contextmanager
+    def jammed(self):
+        """The next job to be sent doesn't end meanwhile."""
+        open(f"{self.folder}/jam", "w").close()
+        try:
+            yield
+        finally:
+            os.remove(f"{self.folder}/jam")
 
     def keep_busy(self):
         with open(self.incoming("big.tmp"), "w") as file:
