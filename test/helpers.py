@@ -49,8 +49,8 @@ class Spooler:
         rows = [line.split(maxsplit=5) for line in history.splitlines()]
         return next((row[5] for row in rows if row[4] == name), None)
 
-    def wait_until(self, what, is_done):
-        deadline = time.monotonic() + 120
+    def wait_until(self, what, is_done, seconds=120):
+        deadline = time.monotonic() + seconds
         while not is_done():
             assert self.process.poll() is None, f"it exited: {self.log()[-300:]}"
             assert time.monotonic() < deadline, f"timed out waiting until {what}"
@@ -80,12 +80,21 @@ class Spooler:
         os.rename(self.incoming("big.tmp"), self.incoming("big"))
         self.wait_until("it's being counted", lambda: not os.path.exists(self.incoming("big")))
 
-    def overflow(self):
-        """The changes that follow are lost, if the spooler is suspended."""
+    def make_changes(self, count):
+        """Adds that many to Linux's queue of changes."""
         with open(self.incoming("noise.tmp"), "wb", buffering=0) as noise:
-            for _ in range(QUEUE_SIZE):  # Linux would merge two of a kind.
+            for _ in range(count // 2):  # Linux would merge two of a kind.
                 noise.write(b"x")
                 os.utime(noise.fileno())
+
+    def overflow(self):
+        """The changes that follow are lost, if the spooler is suspended."""
+        self.make_changes(QUEUE_SIZE * 2)
+
+    def wait_for_paper(self, count, seconds=120):
+        """Waits until that many names have been sent. Unlike `settle`, it doesn't wake the spooler."""
+        paper = f"{self.folder}/paper"
+        self.wait_until(f"{count} are sent", lambda: len(os.listdir(paper)) >= count, seconds)
 
     def settle(self):
         """Waits until it has read every change, and printed all that it's going to."""
