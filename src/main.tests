@@ -12,7 +12,7 @@ with scenarios
 
 // The machine.
 
-const accounts = "root:x:0:0\nwww:x:33:33\nann:x:1000:100\nbo:x:1001:100\n"
+const accounts = "root:x:0:0\nwww:x:33:33\nann:x:1000:100\nbo:x:1001:100\nnobody:x:65534:65534\n"
 pub const ann = 1000
 pub const print_time = 1m
 pub const jammed = Script { code: 1 }

@@ -21,8 +21,8 @@ class Spooler:
         self.wrapper = wrapper
         os.makedirs(f"{folder}/paper")
 
-    def start(self):
-        printer = ["--printer", "sh", "--", "-c", PRINTER]
+    def launch(self, script):
+        printer = ["--printer", "sh", "--", "-c", script]
         self.process = subprocess.Popen(
             [*self.wrapper, *COMMAND, "run", *printer],
             cwd=self.folder,
@@ -31,6 +31,9 @@ class Spooler:
             preexec_fn=lambda: signal.signal(signal.SIGINT, signal.SIG_DFL),
         )
         self.wait_until("it's set up", lambda: os.path.isdir(self.incoming("")))
+
+    def start(self):
+        self.launch(PRINTER)
         self.settle()
 
     def stop(self):

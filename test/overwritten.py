@@ -44,3 +44,12 @@ with running("overflow") as spooler:
         file.write("late")
         file.close()
     assert spooler.printed() == {"replaced": "late"} and "ignoring kept" in spooler.log()
+
+# Linux reports a new modification time alone as a write.
+with running("touched") as spooler:
+    with spooler.suspended():
+        spooler.submit("a", "whole")
+        subprocess.run(["touch", "-m", spooler.incoming("a")], check=True)
+    assert spooler.printed() == {} and "ignoring a until it's renamed" in spooler.log()
+    os.rename(spooler.incoming("a"), spooler.incoming("b"))
+    assert spooler.printed() == {"b": "whole"}

@@ -1,8 +1,17 @@
 // What the commands have in common: their exit codes, and that each change is made as a whole.
-import server/scenarios { check_all_or_nothing, check_concurrent }
-import ../main { admin, leave_jobs_waiting, with_machine }
+import server/scenarios { CommandResult, check_all_or_nothing, check_concurrent }
+import ../main { admin, leave_jobs_waiting, start_spooler, with_machine }
 
 with scenarios
+
+test "a new folder's listings have just their headings" {
+  with_machine(() => {
+    _ = start_spooler()
+    tables = "USER  WEIGHT  JOBS  PAGES\n\nJOB  USER  PAGES  STATE  NAME\n"
+    expect admin("queues") == CommandResult { stdout: tables }
+    expect admin("history") == CommandResult { stdout: "JOB  USER  PAGES  ENDED  NAME  OUTCOME\n" }
+  })
+}
 
 test "a wrong command line exits with 2, and a wrong folder with 1" {
   with_machine(() => {

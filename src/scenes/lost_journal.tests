@@ -55,6 +55,47 @@ test "it won't start with an emptied journal while it has jobs' files" {
   })
 }
 
+test "it won't start with an older journal that lacks the record of a kept job" {
+  with_machine(() => {
+    spooler = start_spooler()
+    submit("ok")
+    wait(print_time)
+    older = read_file("spool/state/journal") else panic("it has job 1")
+    succeed("pause")
+    for name in ["b", "c"] { submit(name) }
+    stop(spooler)
+    write_file("spool/state/journal", older)
+
+    second = start_spooler()
+    expect second.exit_code() == 1 and second.stderr().contains("has lost the record of job 3")
+    expect sent() == "ok"
+    expect read_file("spool/state/jobs/2/b") == "hello\n"
+    expect read_file("spool/state/jobs/3/c") == "hello\n"
+  })
+}
+
+test "it starts afresh with an emptied journal once the jobs' files are moved out" {
+  with_machine(() => {
+    spooler = start_with_three_jobs()
+    succeed("weight ann 3")
+    stop(spooler)
+    as_user(() => {
+      for id in io.list_names("spool/state/jobs") {
+        io.rename("spool/state/jobs/{id}", "spool/old{id}")
+      }
+    })
+
+    write_file("spool/state/journal", "")
+    _ = start_spooler()
+    expect admin("queues").stdout == "USER  WEIGHT  JOBS  PAGES\n\nJOB  USER  PAGES  STATE  NAME\n"
+    expect admin("history").stdout.lines().size == 1
+    submit("new")
+    wait(print_time)
+    expect sent() == "ok bad new" and sent_ids() == "1 2 1"
+    expect admin("history").stdout.ends_with("new   printed\n")
+  })
+}
+
 test "a folder that never had a job starts with an emptied journal" {
   with_machine(() => {
     stop(start_spooler())

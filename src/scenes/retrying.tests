@@ -73,6 +73,22 @@ test "retry gives the first reason that applies, and goes on with the other jobs
   })
 }
 
+test "a failed job's file that's submitted afresh is a new job, and not a retry" {
+  with_machine(() => {
+    Exec.register_once("lp", jammed)
+    _ = start_spooler()
+    submit("bad")
+    as_user(() => io.rename("spool/state/jobs/1/bad", "spool/incoming/again"))
+    wait(print_time * 2)
+    expect sent() == "bad again" and sent_ids() == "1 2"
+    expect admin("retry 1")
+      == CommandResult { exit_code: 1, stderr: refused(1, "its file is gone") }
+    history = admin("history").stdout
+    expect history.contains("bad    failed: exit code 1\n")
+      and history.ends_with("again  printed\n")
+  })
+}
+
 test "failures count without a limit, and a retry that fails can be retried" {
   with_machine(() => {
     Exec.register("lp", jammed)

@@ -4,8 +4,8 @@ import io
 import tasks
 import server/scenarios { read_file, set_disk_fault, wait, write_file }
 import ../main {
-  admin, ann, as_user, check_only_job_is, incoming, is_accepted, keep_spooler_marking, sent,
-  start_spooler, stop, submit, with_machine,
+  admin, ann, as_user, check_only_job_is, incoming, is_accepted, keep_spooler_marking, print_time,
+  sent, sent_ids, sent_values, start_spooler, stop, submit, with_machine,
 }
 
 with scenarios
@@ -39,6 +39,26 @@ test "a temporary name is never accepted, even after a restart" {
     stop(spooler)
     _ = start_spooler()
     expect not is_accepted("essay")
+  })
+}
+
+test "a name is only temporary if it ends in .tmp or begins with a dot" {
+  with_machine(() => {
+    _ = start_spooler()
+    for name in ["letter.tmp~", "NOTE.TMP", ".note", "note.tmp"] { submit(name) }
+    wait(print_time * 4)
+    expect sent() == "letter.tmp~ NOTE.TMP" and sent_ids() == "1 2"
+    for name in [".note", "note.tmp"] { expect read_file("spool/incoming/{name}") == "hello\n" }
+  })
+}
+
+test "--front-end only takes a number for an account that has no name" {
+  with_machine(() => {
+    _ = start_spooler("--front-end 65534 --front-end 1234")
+    submit("ann@a", owner: 65534)
+    submit("ann@b", owner: 1234)
+    wait(print_time * 2)
+    expect sent_values("SPOOL_USER") == "nobody ann"
   })
 }
 
