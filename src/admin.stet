@@ -21,17 +21,17 @@ fn cancel_refusal(state: Queues, id: Int) -> Refusal? {
   if 1 <= id < state.next_id { :over } else { :no_such_job }
 }
 
-pub fn cancel(folder: Spool, edit log: Journal, id: Int) {
+pub fn cancel(folder: Spool, edit journal: Journal, id: Int) {
   // Success means that the cancel is on the disk. Until then, the job keeps its file.
   claim if succeeds {
-    Journal.record returned some(:cancelled(id)) and log.queues.has_left(id)
+    Journal.record returned some(:cancelled(id)) and journal.queues.has_left(id)
   }
 
   claim before Spool.discard(_, discarded) {
     discarded == id and Journal.record returned some(:cancelled(id))
   }
 
-  event = log.record(state => {
+  event = journal.record(state => {
     if cancel_refusal(state, id) is some(refusal) { fail refusal }
     folder.hand_over(state.waiting[id])
     :cancelled(id)
@@ -63,7 +63,7 @@ fn job_to_retry(state: Queues, id: Int) -> Job {
 }
 
 // Returns the new job's id.
-pub fn retry(folder: Spool, edit log: Journal, id: Int) -> Int {
+pub fn retry(folder: Spool, edit journal: Journal, id: Int) -> Int {
   // Success means that the new job is on the disk. Until then, the old one keeps its file.
   claim if succeeds {
     last Journal.record returned some(:queued(job)) and job.id == result and job.retry_of == id
@@ -76,7 +76,7 @@ pub fn retry(folder: Spool, edit log: Journal, id: Int) -> Int {
   claim before io.Appender.add(_, _) { last Spool.has_document returned true }
 
   _lock = folder.lock_numbers()
-  event = log.record(state => {
+  event = journal.record(state => {
     failed = job_to_retry(state, id)
     if not folder.has_document(failed) { fail RetryRefusal.file_gone }
     folder.set_aside(state.next_id)
@@ -88,20 +88,22 @@ pub fn retry(folder: Spool, edit log: Journal, id: Int) -> Int {
   job.id
 }
 
-pub fn set_weight(edit log: Journal, user: Str, weight: Weight) {
+pub fn set_weight(edit journal: Journal, user: Str, weight: Weight) {
   claim if succeeds { Journal.record returned some(:weight_set(user, weight)) }
 
-  _ = log.record(_ => :weight_set(user, weight))
+  _ = journal.record(_ => :weight_set(user, weight))
 }
 
-pub fn pause(edit log: Journal) {
-  claim if succeeds { log.queues.pause is not none and io.Appender.sync returned _ }
+pub fn pause(edit journal: Journal) {
+  claim if succeeds {
+    journal.queues.pause is not none and io.Appender.sync returned _
+  }
 
-  _ = log.record(state => if state.pause is none { :paused(Clock.now()) } else { none })
+  _ = journal.record(state => if state.pause is none { :paused(Clock.now()) } else { none })
 }
 
-pub fn resume(edit log: Journal) {
-  claim if succeeds { log.queues.pause is none and io.Appender.sync returned _ }
+pub fn resume(edit journal: Journal) {
+  claim if succeeds { journal.queues.pause is none and io.Appender.sync returned _ }
 
-  _ = log.record(state => if state.pause is none { none } else { :resumed })
+  _ = journal.record(state => if state.pause is none { none } else { :resumed })
 }

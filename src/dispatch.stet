@@ -15,14 +15,14 @@ const poll_interval = 500ms
 // Runs until the task is canceled, and then finishes the job that's printing.
 pub fn run(
   folder: Spool,
-  take log: Journal,
+  take journal: Journal,
   device: Printer,
   pause_after: FailureLimit?,
   new_job: tasks.Notify,
 ) {
   // No job is sent twice, or if it had been started or cancelled before this run.
   claim before Printer.send(_, _, job) {
-    not (old log.queues).has_left(job.id)
+    not (old journal.queues).has_left(job.id)
       and every Printer.send(_, _, earlier) returned _ { earlier.id != job.id }
   }
 
@@ -33,35 +33,35 @@ pub fn run(
     }
   }
 
-  log_pause(log.queues)
+  log_pause(journal.queues)
 
   // An earlier run died during this job. Some of it may be on paper, so it isn't sent again.
-  if copy log.queues.printing is some(job) {
-    tasks.uncanceled(forever, () => record_outcome(edit log, job, :unknown, pause_after))
+  if copy journal.queues.printing is some(job) {
+    tasks.uncanceled(forever, () => record_outcome(edit journal, job, :unknown, pause_after))
   }
 
   while not tasks.is_canceled() {
     invariant every id: Int {
-      if (old log.queues).has_left(id) { log.queues.has_left(id) }
+      if (old journal.queues).has_left(id) { journal.queues.has_left(id) }
     }
 
-    invariant every Printer.send(_, _, sent) returned _ { log.queues.has_left(sent.id) }
+    invariant every Printer.send(_, _, sent) returned _ { journal.queues.has_left(sent.id) }
     invariant every Printer.send(_, _, sent) returned outcome {
       record_outcome(_, sent, outcome) returned _
     }
 
     new_job.watch(watch => {
       has_printed =
-        tasks.uncanceled(forever, () => print_next(folder, edit log, device, pause_after))
+        tasks.uncanceled(forever, () => print_next(folder, edit journal, device, pause_after))
       if has_printed { return }
-      while watch.wait(poll_interval) is :timed_out and not has_news(log) {}
+      while watch.wait(poll_interval) is :timed_out and not has_news(journal) {}
     })
   }
 }
 
 // A look that fails, as it does when the spooler is told to stop, is left to the next real read.
-fn has_news(log: Journal) -> Bool {
-  log.is_behind() catch _ { true }
+fn has_news(journal: Journal) -> Bool {
+  journal.is_behind() catch _ { true }
 }
 
 fn log_pause(queues: Queues) {
@@ -71,7 +71,7 @@ fn log_pause(queues: Queues) {
 // Returns false if nothing was queued, or the printer is paused.
 fn print_next(
   folder: Spool,
-  edit log: Journal,
+  edit journal: Journal,
   device: Printer,
   pause_after: FailureLimit?,
 ) -> Bool {
@@ -91,10 +91,10 @@ fn print_next(
   }
 
   // It had never been started or cancelled, and now it never can be.
-  claim before Printer.send(_, _, sent) { not (old log.queues).has_left(sent.id) }
-  claim every Printer.send(_, _, sent) returned _ { log.queues.has_left(sent.id) }
+  claim before Printer.send(_, _, sent) { not (old journal.queues).has_left(sent.id) }
+  claim every Printer.send(_, _, sent) returned _ { journal.queues.has_left(sent.id) }
   claim every id: Int {
-    if (old log.queues).has_left(id) { log.queues.has_left(id) }
+    if (old journal.queues).has_left(id) { journal.queues.has_left(id) }
   }
 
   // A job's file may be its user's only copy, so it's only removed once it's known to be printed.
@@ -102,9 +102,9 @@ fn print_next(
     last record_outcome(_, job, outcome) returned _ and job.id == id and outcome is :printed
   }
 
-  job = record_start(folder, edit log) else return false
+  job = record_start(folder, edit journal) else return false
   outcome = device.send(folder, job)
-  record_outcome(edit log, job, outcome, pause_after)
+  record_outcome(edit journal, job, outcome, pause_after)
   if outcome is :printed { folder.discard(job.id) }
 
   // The next job would fail in the same way, so it stays queued for a later run.
@@ -115,7 +115,7 @@ fn print_next(
   true
 }
 
-fn record_start(folder: Spool, edit log: Journal) -> Job? {
+fn record_start(folder: Spool, edit journal: Journal) -> Job? {
   claim if succeeds and result is some(job) { Journal.record returned some(:started(job.id)) }
   claim if succeeds { last Queues.next_job returned next and result == next }
 
@@ -125,16 +125,16 @@ fn record_start(folder: Spool, edit log: Journal) -> Job? {
   // The choice is made after reading the cancels, weights and pauses that others have recorded.
   claim before Queues.next_job(_) { Journal.catch_up returned _ }
 
-  _ = try log.record(queues => {
+  _ = try journal.record(queues => {
     job = try queues.next_job()
     folder.hand_over(job)
     :started(job.id)
   })
 
-  copy log.queues.printing
+  copy journal.queues.printing
 }
 
-fn record_outcome(edit log: Journal, job: Job, outcome: Outcome, pause_after: FailureLimit?) {
+fn record_outcome(edit journal: Journal, job: Job, outcome: Outcome, pause_after: FailureLimit?) {
   claim if succeeds {
     last Journal.record returned some(recorded)
       and recorded is :finished(id, ended) | :failed_and_paused(id, ended, _)
@@ -149,7 +149,7 @@ fn record_outcome(edit log: Journal, job: Job, outcome: Outcome, pause_after: Fa
       and Journal.record returned some(chosen)
   }
 
-  event = log.record(queues => queues.ending(job.id, outcome, pause_after, Clock.now()))
+  event = journal.record(queues => queues.ending(job.id, outcome, pause_after, Clock.now()))
   Log.line("job {job.id} of {job.user}: {system.unquoted_line(outcome.describe())}")
-  if event is some(:failed_and_paused(_, _, _)) { log_pause(log.queues) }
+  if event is some(:failed_and_paused(_, _, _)) { log_pause(journal.queues) }
 }

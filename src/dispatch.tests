@@ -19,13 +19,16 @@ with Fs, Disk, Disks, FileInfo, FileControl = FakeDisk.new(),
 fn print_three_jobs(program: Setting) {
   folder = Spool.at("spool")
   _locks = folder.set_up()
-  var log = Journal.open(folder.journal())
+  var journal = Journal.open(folder.journal())
   for id in 1..=3 {
     Fs.files["spool/state/jobs/{id}/doc"] = "hello".bytes
-    _ = log.record(_ => :queued(Job { id, user: "ann", name: "doc", pages: 1 }))
+    _ = journal.record(_ => :queued(Job { id, user: "ann", name: "doc", pages: 1 }))
   }
 
-  tasks.limit_waits(1h, () => run(folder, log, Printer.find(program, []), none, tasks.Notify.new()))
+  tasks.limit_waits(
+    1h,
+    () => run(folder, journal, Printer.find(program, []), none, tasks.Notify.new()),
+  )
 }
 
 // Counts the records of a kind that have been written, and then synced.

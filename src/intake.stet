@@ -51,11 +51,11 @@ type Intake {
 }
 
 // Runs until the task is canceled, and wakes `new_job` whenever it has recorded one.
-pub fn run(folder: Spool, log: Journal, front_ends: FrontEnds, new_job: tasks.Notify) {
+pub fn run(folder: Spool, journal: Journal, front_ends: FrontEnds, new_job: tasks.Notify) {
   {
     // The watch starts before the first listing, so that no file can slip in between.
     watch = file_watch.watch_tree_filtered(folder.incoming(), [], is_subfolder)
-    var intake = Intake { spool: folder, journal: log, front_ends, new_job, watch }
+    var intake = Intake { spool: folder, journal, front_ends, new_job, watch }
 
     // The next run finishes what was interrupted, but it can't hear of the changes that are unread.
     {

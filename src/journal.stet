@@ -80,20 +80,20 @@ pub fn Journal.record<E>(edit self, decide: fn(Queues) -> Event? fails E) -> Eve
 
   // Opening it would leave an empty journal in place of one that has been moved away.
   if not io.exists(@path) { fail Missing { path: @path.display() } }
-  var log = io.open_appender(@path)
-  @catch_up(log.file, (_, _) => {})
-  log.cut_to(@end)
+  var appender = io.open_appender(@path)
+  @catch_up(appender.file, (_, _) => {})
+  appender.cut_to(@end)
 
   // A writer that was killed may not have synced its record, and nothing may build on it until
   // then.
-  log.sync()
+  appender.sync()
   event = try decide(@queues)
   if not @queues.allows(event) { panic("the event contradicts the journal") }
 
-  log.add(encode(Record { time: Clock.now(), event }))
-  log.sync()
+  appender.add(encode(Record { time: Clock.now(), event }))
+  appender.sync()
   @queues.apply(event) catch _ { panic("the event was allowed") }
-  @end = log.size
+  @end = appender.size
   event
 }
 

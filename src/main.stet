@@ -111,7 +111,7 @@ fn run(folder: Spool, options: RunOptions) {
   }
 
   front_ends = FrontEnds { names: options.front_ends, spooler_id: Process.user() }
-  log = folder.recover_for_run()
+  journal = folder.recover_for_run()
   new_job = tasks.Notify.new()
   intake_end = tasks.Notify.new()
 
@@ -121,7 +121,7 @@ fn run(folder: Spool, options: RunOptions) {
       _ = sockets.until_signal(
         stop_signals,
         forever,
-        () => dispatch.run(folder, log, device, options.pause_after, new_job),
+        () => dispatch.run(folder, journal, device, options.pause_after, new_job),
       )
 
       // The folder is watched until the last job has ended, since the next run couldn't tell which
@@ -134,7 +134,7 @@ fn run(folder: Spool, options: RunOptions) {
       })
     },
     () => {
-      intake.run(folder, log, front_ends, new_job) catch e {
+      intake.run(folder, journal, front_ends, new_job) catch e {
         intake_end.wake_all()  // After `cancel_siblings`, a failure no longer cancels that wait.
         fail e
       }
@@ -146,9 +146,9 @@ fn run(folder: Spool, options: RunOptions) {
 
 // A job that can't be cancelled doesn't stop the rest, since one of a batch is often printing.
 fn cancel_jobs(folder: Spool, ids: [Int]) -> u8 {
-  var log = folder.recover(), exit_code: u8 = 0
+  var journal = folder.recover(), exit_code: u8 = 0
   for id in ids {
-    admin.cancel(folder, edit log, id) catch admin.Refusal(refusal) {
+    admin.cancel(folder, edit journal, id) catch admin.Refusal(refusal) {
       exit_code = io.report(1, "spooler: can't cancel job {id}: {refusal.message}")
     }
   }
@@ -157,9 +157,9 @@ fn cancel_jobs(folder: Spool, ids: [Int]) -> u8 {
 }
 
 fn retry_jobs(folder: Spool, ids: [Int]) -> u8 {
-  var log = folder.recover(), exit_code: u8 = 0
+  var journal = folder.recover(), exit_code: u8 = 0
   for id in ids {
-    new_id = admin.retry(folder, edit log, id) catch admin.RetryRefusal(refusal) {
+    new_id = admin.retry(folder, edit journal, id) catch admin.RetryRefusal(refusal) {
       exit_code = io.report(1, "spooler: can't retry job {id}: {refusal.message()}")
       continue
     }
@@ -182,16 +182,16 @@ fn perform(folder: Spool, action: Action) -> u8 {
     :cancel(ids) => return cancel_jobs(folder, ids)
     :retry(ids) => return retry_jobs(folder, ids)
     :weight(user, weight) => {
-      var log = Journal.open(folder.journal())
-      admin.set_weight(edit log, user, weight)
+      var journal = Journal.open(folder.journal())
+      admin.set_weight(edit journal, user, weight)
     }
     :pause => {
-      var log = Journal.open(folder.journal())
-      admin.pause(edit log)
+      var journal = Journal.open(folder.journal())
+      admin.pause(edit journal)
     }
     :resume => {
-      var log = Journal.open(folder.journal())
-      admin.resume(edit log)
+      var journal = Journal.open(folder.journal())
+      admin.resume(edit journal)
     }
   }
 

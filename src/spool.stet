@@ -70,8 +70,8 @@ fn Spool.has_had_journal(self) -> Bool {
 // kept. A spooler would take those for new files, and send them again.
 pub fn Spool.recover_for_run(self) -> Journal {
   _lock = @lock_numbers()
-  log = @recover()
-  next_id = log.queues.next_id
+  journal = @recover()
+  next_id = journal.queues.next_id
   for name in io.list_names(@jobs()) {
     id = name.to_int() else continue
     if id < next_id or (id == next_id and @may_be_unrecorded(id)) { continue }
@@ -82,7 +82,7 @@ pub fn Spool.recover_for_run(self) -> Journal {
   }
 
   if next_id > 1 { @note_first_job() } else { io.save(@no_jobs_yet(), "") }
-  log
+  journal
 }
 
 // Whether a spooler may have died between taking the next job's file and recording it. With job 1,
@@ -91,9 +91,9 @@ fn Spool.may_be_unrecorded(self, next_id: Int) -> Bool {
   if next_id > 1 or io.exists(@no_jobs_yet()) { return true }
 
   // Earlier versions left no such note, but a journal that's older than the move never had the job.
-  file_details.metadata(@journal(), follow: true) is some(log)
+  file_details.metadata(@journal(), follow: true) is some(file)
     and file_details.metadata(@job_folder(1), follow: true) is some(folder)
-    and log.changed <= folder.modified
+    and file.changed <= folder.modified
 }
 
 // Call this once the first job is recorded.
