@@ -7,18 +7,24 @@ import ./journal { Journal }
 import ./queues { Queues }
 import ./spool { Spool }
 
-pub table Refusal | message: LogLine {
-  no_such_job     | "there's no such job"
-  printing        | "it has already been sent to the printer"
-  over            | "it's already over, and the history says how it ended"
+pub type CancelRefusal = no_such_job | printing | over
+
+pub fn CancelRefusal.message(self) -> LogLine {
+  match self {
+    :no_such_job => "there's no such job"
+    :printing => "it has already been sent to the printer"
+    :over => "it's already over, and the history says how it ended"
+  }
 }
 
-fn cancel_refusal(state: Queues, id: Int) -> Refusal? {
-  claim (result is none) == state.allows(:cancelled(id))
+fn job_to_cancel(state: Queues, id: Int) -> Job {
+  claim succeeds == state.allows(:cancelled(id))
+  claim if succeeds { state.waiting.get(id) == result }
 
-  if state.waiting.has(id) { return none }
-  if state.is_printing(id) { return :printing }
-  if 1 <= id < state.next_id { :over } else { :no_such_job }
+  if state.waiting.get(id) is some(job) { return job }
+  if state.is_printing(id) { fail CancelRefusal.printing }
+  if 1 <= id < state.next_id { fail CancelRefusal.over }
+  fail CancelRefusal.no_such_job
 }
 
 pub fn cancel(folder: Spool, edit journal: Journal, id: Int) {
@@ -32,8 +38,7 @@ pub fn cancel(folder: Spool, edit journal: Journal, id: Int) {
   }
 
   event = journal.record(state => {
-    if cancel_refusal(state, id) is some(refusal) { fail refusal }
-    folder.hand_over(state.waiting[id])
+    folder.hand_over(job_to_cancel(state, id))
     :cancelled(id)
   })
 

@@ -148,8 +148,8 @@ fn run(folder: Spool, options: RunOptions) {
 fn cancel_jobs(folder: Spool, ids: [Int]) -> u8 {
   var journal = folder.recover(), exit_code: u8 = 0
   for id in ids {
-    admin.cancel(folder, edit journal, id) catch admin.Refusal(refusal) {
-      exit_code = io.report(1, "spooler: can't cancel job {id}: {refusal.message}")
+    admin.cancel(folder, edit journal, id) catch admin.CancelRefusal(refusal) {
+      exit_code = io.report(1, "spooler: can't cancel job {id}: {refusal.message()}")
     }
   }
 
