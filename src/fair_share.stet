@@ -3,14 +3,15 @@
 // A round gives each user as many pages as their weight, so `pages_sent / weight` is how many
 // rounds a user has had. The turn goes to whoever has had the fewest.
 
-// The limit is far beyond any printer. With copies, a count times a weight needs an i128.
-pub const max_pages = 1_000_000_000
+// These limits are far beyond any printer. With copies, a count times a weight needs an i128.
+const max_pages = 1_000_000_000
+const max_weight = 1_000_000_000
 const max_copies = 999
 
 pub type Pages = Int where 1 <= it <= max_pages
 pub type Copies = Int where 1 <= it <= max_copies
 pub type TotalPages = Int where 1 <= it <= max_pages * max_copies  // of all of a job's copies
-pub type Weight = Int where 1 <= it <= max_pages
+pub type Weight = Int where 1 <= it <= max_weight
 
 pub data Share {
   user: Text,
@@ -22,7 +23,7 @@ pub data Share {
 }
 
 // A turn leaves its user with less than a round, plus one job.
-pub type PagesSent = Int where 0 <= it < max_pages + max_pages * max_copies
+pub type PagesSent = Int where 0 <= it < max_weight + max_pages * max_copies
 
 // Returns the position of the user whose turn it is. In a tie, that's the first of them.
 pub fn next_user(shares: [Share]) -> Size? {

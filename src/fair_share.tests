@@ -42,7 +42,7 @@ test "a newcomer doesn't shut out someone who has printed a lot" {
 }
 
 test "the largest weights and jobs fit" {
-  var shares = [waiting(max_pages), waiting(1)]
+  var shares = [waiting(max_weight), waiting(1)]
   expect play(edit shares, [max_pages - 1, max_pages], 5) == "01000"
 }
 
