@@ -2,6 +2,7 @@ import clock { FakeRandom }
 import exec { FakeExec, FakeStreams, Script, Scripts }
 import net
 import system { Disks, FakeDisk, FakeLog }
+import ./startup
 
 fn printers() -> FakeExec {
   var fake = FakeExec.new()
@@ -18,7 +19,7 @@ with Fs, Disk, Disks, FileInfo, FileControl = FakeDisk.new(),
 
 fn print_three_jobs(program: Setting) {
   folder = Spool.at("spool")
-  _locks = folder.set_up()
+  _locks = startup.set_up(folder)
   var journal = Journal.open(folder.journal())
   for id in 1..=3 {
     Fs.files["spool/state/jobs/{id}/doc"] = "hello".bytes

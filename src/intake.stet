@@ -14,6 +14,7 @@ import ./leases
 import ./owners { FrontEnds }
 import ./pages
 import ./spool { Spool }
+import ./startup
 import ./unrenamed
 
 // How often to look again at a file that arrived while it was still open for writing.
@@ -371,10 +372,11 @@ fn Intake.record_taken_files(edit self) {
   }
 
   while @spool.taken_file(@journal.queues.next_id) is some(name) {
-    event = @examine(@journal.queues.next_id, name)
+    id = @journal.queues.next_id
+    event = @examine(id, name)
     recorded = @journal.record(_ => event)
     prove recorded == some(event)
-    if @journal.queues.next_id == 2 { @spool.note_first_job() }
+    startup.note_recorded(@spool, id)
     @new_job.wake_all()
   }
 }

@@ -17,6 +17,7 @@ import ./printer { Printer }
 import ./queues { FailureLimit }
 import ./reports
 import ./spool { Spool }
+import ./startup
 import ./unrenamed
 
 // The printer command is only started by `print_next`, whose claims say when.
@@ -31,7 +32,7 @@ claim never uses io.remove_tree except [Spool.discard]
 claim never uses io.remove except [
   Spool.discard,
   Spool.finish_taking,
-  Spool.note_first_job,
+  startup.remove_no_jobs_yet,
   unrenamed.unmark,
 ]
 
@@ -46,7 +47,7 @@ claim never uses Spool.take_file except [intake.Intake.take_if_ready]
 
 claim never uses io.rename except [
   Spool.take_file,
-  Spool.set_up,
+  startup.set_up,
   Spool.hand_over,
   Spool.set_aside,
   Spool.bring_back,
@@ -106,12 +107,12 @@ const stop_signals: [unix.SignalKind] = [:term, :int, :hup]
 
 fn run(folder: Spool, options: RunOptions) {
   device = Printer.find(options.printer.setting(), options.arguments, options.timeout else forever)
-  _locks = folder.set_up() catch io.Error { reason: :busy, .. } {
+  _locks = startup.set_up(folder) catch io.Error { reason: :busy, .. } {
     fail error.other("another spooler is using this folder")
   }
 
   front_ends = FrontEnds { names: options.front_ends, spooler_id: Process.user() }
-  journal = folder.recover_for_run()
+  journal = startup.recover(folder)
   new_job = tasks.Notify.new()
   intake_end = tasks.Notify.new()
 

@@ -5,99 +5,27 @@
 //     state/jobs/ID/NAME  a job's file, moved out of its user's reach
 //     state/jobs/next/    a file that a crash left unrecorded, whose number a retry then took
 //     state/unrenamed/    marks the files in incoming/ that were written in place
-//     state/no-jobs-yet   there until the first job is recorded
+//     state/no-jobs-yet   there until the first job is recorded (see startup.stet)
 //     state/lock          held by the running spooler, as is state/unrenamed/
-import error
-import file_details
 import io
-import tasks
 import ./jobs { Job }
-import ./journal { Journal, Missing }
+import ./journal { Journal }
 import ./leases
 
-pub type Spool { top: Path }
+pub type Spool { pub readonly top: Path }
 
 pub fn Spool.at(top: Path) -> Spool { Spool { top } }
 pub fn Spool.incoming(self) -> Path { "{@top}/incoming" }
 pub fn Spool.incoming_file(self, name: Str) -> Path { "{@incoming()}/{name}" }
-pub fn Spool.journal(self) -> Path { "{@top}/state/journal" }
-pub fn Spool.unrenamed(self) -> Path { "{@top}/state/unrenamed" }
+pub fn Spool.state(self) -> Path { "{@top}/state" }
+pub fn Spool.journal(self) -> Path { "{@state()}/journal" }
+pub fn Spool.unrenamed(self) -> Path { "{@state()}/unrenamed" }
 pub fn Spool.mark_file(self, name: Str) -> Path { "{@unrenamed()}/{name}" }
 pub fn Spool.job_file(self, id: Int, name: Str) -> Path { "{@job_folder(id)}/{name}" }
-fn Spool.job_folder(self, id: Int) -> Path { "{@jobs()}/{id}" }
+pub fn Spool.job_folder(self, id: Int) -> Path { "{@jobs()}/{id}" }
 fn Spool.unnumbered(self) -> Path { "{@jobs()}/next" }
-fn Spool.jobs(self) -> Path { "{@top}/state/jobs" }
-fn Spool.no_jobs_yet(self) -> Path { "{@top}/state/no-jobs-yet" }
-
-// Anyone may add a file, but can't list the folder or touch another's.
-const drop_box_mode = 0o1733
-
-// Makes whatever is missing, and returns the locks. Fails as :busy if another spooler has one.
-pub fn Spool.set_up(self) -> (io.Lock, io.Lock) {
-  io.make_folders(@top)
-  io.make_private_folders(@unrenamed())
-
-  // The file may be removed as stale, so a folder is locked too. This is the private one that
-  // `lock_numbers` doesn't use. Earlier versions only know of the file.
-  locks = (io.lock("{@unrenamed()}/", 0s), io.lock("{@top}/state/lock", 0s))
-
-  if not io.exists(@journal()) {
-    if @has_had_journal() { fail Missing { path: @journal().display() } }
-    io.save(@journal(), "")
-  }
-
-  io.sync_parent(@journal())  // A run that was killed may have made it.
-  io.make_private_folders(@jobs())
-  io.sync(@jobs())  // Such a run may also have made the next job's folder.
-
-  // It only gets its name once it has its mode. An administrator may change that afterward.
-  if not io.exists(@incoming()) {
-    draft: Path = "{@top}/state/incoming"
-    io.make_folders(draft)
-    file_details.chmod(draft, drop_box_mode)
-    io.rename(draft, @incoming())
-  }
-
-  locks
-}
-
-// jobs/ is made after the journal. Earlier versions made it first, and incoming/ after.
-fn Spool.has_had_journal(self) -> Bool {
-  io.exists(@jobs()) and (io.exists(@incoming()) or not io.list_names(@jobs()).is_empty())
-}
-
-// Recovers as `recover` does, but fails if the journal has lost the records of jobs whose files are
-// kept. A spooler would take those for new files, and send them again.
-pub fn Spool.recover_for_run(self) -> Journal {
-  _lock = @lock_numbers()
-  journal = @recover()
-  next_id = journal.queues.next_id
-  for name in io.list_names(@jobs()) {
-    id = name.to_int() else continue
-    if id < next_id or (id == next_id and @may_be_unrecorded(id)) { continue }
-    if @taken_file(id) is not none {
-      path = @journal().display()
-      fail error.other("{path} has lost the record of job {id}, so put back the whole journal")
-    }
-  }
-
-  if next_id > 1 { @note_first_job() } else { io.save(@no_jobs_yet(), "") }
-  journal
-}
-
-// Whether a spooler may have died between taking the next job's file and recording it. With job 1,
-// that looks just like a journal that has been emptied.
-fn Spool.may_be_unrecorded(self, next_id: Int) -> Bool {
-  if next_id > 1 or io.exists(@no_jobs_yet()) { return true }
-
-  // Earlier versions left no such note, but a journal that's older than the move never had the job.
-  file_details.metadata(@journal(), follow: true) is some(file)
-    and file_details.metadata(@job_folder(1), follow: true) is some(folder)
-    and file.changed <= folder.modified
-}
-
-// Call this once the first job is recorded.
-pub fn Spool.note_first_job(self) { tasks.uncanceled(forever, () => io.remove(@no_jobs_yet())) }
+pub fn Spool.jobs(self) -> Path { "{@state()}/jobs" }
+pub fn Spool.no_jobs_yet(self) -> Path { "{@state()}/no-jobs-yet" }
 
 // Returns none if the system can't tell. A file that its user holds a lease on counts as open.
 pub fn Spool.is_open_for_writing(self, name: Str) -> Bool? {
@@ -128,7 +56,7 @@ pub fn Spool.is_open_for_writing(self, name: Str) -> Bool? {
 // account couldn't open a lock file that root had made.
 pub fn Spool.lock_numbers(self) -> io.Lock {
   // Waiters aren't served in order. Whoever waits holds this gate, so a batch can't keep them out.
-  _gate = io.lock("{@top}/state/")
+  _gate = io.lock("{@state()}/")
   io.lock("{@jobs()}/")
 }
 
