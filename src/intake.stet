@@ -6,13 +6,10 @@ import system
 import tasks
 import unix
 import ./arrivals { Arrivals }
+import ./documents
 import ./drafts { Drafts }
-import ./fair_share { Pages }
-import ./jobs { Event, Job, Rejection }
 import ./journal { Journal }
-import ./leases
 import ./owners { FrontEnds }
-import ./pages
 import ./spool { Spool }
 import ./startup
 import ./unrenamed
@@ -368,96 +365,15 @@ fn Intake.take_if_ready(edit self, name: Str) -> Bool {
 fn Intake.record_taken_files(edit self) {
   // Each file that's examined gets its record.
   claim if succeeds {
-    after Intake.examine(_, _, _) returned event { Journal.record returned some(event) }
+    after documents.examine(_, _, _, _) returned event { Journal.record returned some(event) }
   }
 
   while @spool.taken_file(@journal.queues.next_id) is some(name) {
     id = @journal.queues.next_id
-    event = @examine(id, name)
+    event = documents.examine(@spool, @front_ends, id, name)
     recorded = @journal.record(_ => event)
     prove recorded == some(event)
     startup.note_recorded(@spool, id)
     @new_job.wake_all()
-  }
-}
-
-// The file is only examined after it's moved, when its user can no longer swap it for another.
-fn Intake.examine(self, id: Int, name: Str) -> Event {
-  // It's queued if it passes the checks, and otherwise has an outcome.
-  claim if succeeds {
-    (result is :queued(job)
-        and job.id == id
-        and job.name == name
-        and Intake.check_document(_, id, name) returned job.pages
-        and pages.copies returned job.copies)
-      or (result is :rejected(file)
-        and file.id == id
-        and file.name == name
-        and (Intake.check_document failed or pages.copies failed))
-  }
-
-  // The pages are read from the user's own name for the file, and never from the user's name.
-  claim before pages.count(read, _) {
-    last FrontEnds.user_and_name(_, _, name) returned (_, own_name) and read == own_name
-  }
-
-  // So are the copies, and any other reason for a rejection comes first.
-  claim before pages.copies(read) {
-    Intake.check_document returned _
-      and last FrontEnds.user_and_name(_, _, name) returned (_, own_name)
-      and read == own_name
-  }
-
-  path = @spool.job_file(id, name)
-  details = file_details.metadata(path, follow: false) else fail io.error(path, :missing)
-  (user, own_name) = @front_ends.user_and_name(details.user, name)
-  page_count = @check_document(id, name, own_name, details) catch Unfit { reason } {
-    return :rejected(Rejection { id, user, name, reason })
-  }
-
-  copies = pages.copies(own_name) catch problem {
-    return :rejected(Rejection { id, user, name, reason: problem.message })
-  }
-
-  :queued(Job { id, user, name, pages: page_count, copies })
-}
-
-type Unfit { reason: Text }
-
-fn Intake.check_document(self, id: Int, name: Str, own_name: Str, details: unix.Metadata) -> Pages {
-  claim if succeeds {
-    details.kind is :file and details.links <= 1 and io.File.sync returned _
-  }
-
-  claim if succeeds {
-    last io.is_open_for_writing(path) returned is_open
-      and path.display() == @spool.job_file(id, name).display()
-      and is_open != true
-  }
-
-  if details.kind is not :file { fail Unfit { reason: "it isn't a regular file" } }
-
-  // Anyone may have made the other link, to print a file that isn't theirs.
-  if details.links > 1 { fail Unfit { reason: "it has another hard link" } }
-
-  {
-    // It was closed before the move, but its user could open it again until then.
-    file = @spool.job_file(id, name)
-    if leases.open_within(leases.long_limit, () => io.is_open_for_writing(file)) == true {
-      fail Unfit { reason: "it was still open for writing" }
-    }
-
-    document = @spool.open_document(id, name)
-    document.sync()  // Its user needn't have.
-    pages.count(own_name, document)
-  } catch e {
-    match e {
-      pages.Problem(problem) => fail Unfit { reason: problem.message }
-      io.Error { reason: :denied, .. } => fail Unfit { reason: "the spooler may not read it" }
-      // It was cut short or leased. A user who has kept it open can still reach it through /proc.
-      io.Error { reason: :busy, .. } => fail Unfit { reason: "it was still in use" }
-      io.Error(failure) => fail failure
-      Unfit(unfit) => fail unfit
-    }
   }
 }
