@@ -6,12 +6,9 @@ import system
 import tasks
 import unix
 import ./arrivals { Arrivals }
-import ./documents
 import ./drafts { Drafts }
-import ./journal { Journal }
-import ./owners { FrontEnds }
+import ./recorder { Recorder }
 import ./spool { Spool }
-import ./startup
 import ./unrenamed
 
 // How often to look again at a file that arrived while it was still open for writing.
@@ -38,9 +35,7 @@ const swap_quiet = 100ms
 
 type Intake {
   spool: Spool,
-  journal: Journal,
-  front_ends: FrontEnds,
-  new_job: tasks.Notify,
+  recorder: Recorder,
   watch: file_watch.TreeWatch,
   arrivals: Arrivals = Arrivals.new(),
   drafts: Drafts = Drafts.new(),
@@ -48,12 +43,12 @@ type Intake {
   may_have_swap: Bool = false,
 }
 
-// Runs until the task is canceled, and wakes `new_job` whenever it has recorded one.
-pub fn run(folder: Spool, journal: Journal, front_ends: FrontEnds, new_job: tasks.Notify) {
+// Runs until the task is canceled.
+pub fn run(folder: Spool, recorder: Recorder) {
   {
     // The watch starts before the first listing, so that no file can slip in between.
     watch = file_watch.watch_tree_filtered(folder.incoming(), [], is_subfolder)
-    var intake = Intake { spool: folder, journal, front_ends, new_job, watch }
+    var intake = Intake { spool: folder, recorder, watch }
 
     // The next run finishes what was interrupted, but it can't hear of the changes that are unread.
     {
@@ -77,7 +72,7 @@ fn Intake.last_look(edit self) {
 }
 
 fn Intake.serve(edit self) {
-  @finish_earlier_run()
+  @recorder.finish_earlier_run()
   @list_incoming()
   while not tasks.is_canceled() {
     if replace(edit @may_have_swap, false) {
@@ -88,27 +83,6 @@ fn Intake.serve(edit self) {
     if @take_arrivals() or @may_have_swap { continue }
     @note_changes(if @arrivals.by_name.is_empty() { forever } else { recheck_interval })
   }
-}
-
-fn Intake.finish_earlier_run(edit self) {
-  _lock = @reserve_number()
-
-  // This comes first too, since the folder is occupied if the disk has lost a retry's record.
-  @finish_taken_file()
-  if @spool.bring_back(@journal.queues.next_id) { @finish_taken_file() }
-}
-
-fn Intake.finish_taken_file(edit self) {
-  id = @journal.queues.next_id
-  if @spool.taken_file(id) is some(name) { @spool.finish_taking(name, id) }
-  @record_taken_files()
-}
-
-// Until the lock is dropped, no retry can take the number that `journal` has as the next.
-fn Intake.reserve_number(edit self) -> io.Lock {
-  lock = @spool.lock_numbers()
-  if @journal.is_behind() { _ = @journal.record(_ => none) }
-  lock
 }
 
 fn is_subfolder(_path: [u8], is_folder: Bool) -> Bool { is_folder }
@@ -303,8 +277,8 @@ fn Intake.list_incoming(edit self) {
 fn Intake.take_arrivals(edit self) -> Bool {
   var has_taken = false
   for name in @arrivals.oldest_first() {
-    _lock = @reserve_number()
-    @spool.make_job_folder(@journal.queues.next_id)
+    _lock = @recorder.reserve_number()
+    @spool.make_job_folder(@recorder.next_id())
 
     // The file may have been replaced by now, so nothing slow comes between this and the move.
     @catch_up()
@@ -351,29 +325,12 @@ fn Intake.take_if_ready(edit self, name: Str) -> Bool {
   if not @arrivals.is_ready(name, is_open) { return false }
 
   @arrivals.forget(name)
-  @spool.take_file(name, @journal.queues.next_id) catch e {
+  @spool.take_file(name, @recorder.next_id()) catch e {
     // One user's file mustn't stop the spooler, but a failing disk has to.
     if e.reason is not :missing | :denied { fail e }
     if e.reason is :denied { Log.line("couldn't take {name}: {e.reason}") }
   }
 
-  @record_taken_files()
+  @recorder.record_taken_files()
   true
-}
-
-// A file is moved first and recorded second, so this also finishes what a crash interrupted.
-fn Intake.record_taken_files(edit self) {
-  // Each file that's examined gets its record.
-  claim if succeeds {
-    after documents.examine(_, _, _, _) returned event { Journal.record returned some(event) }
-  }
-
-  while @spool.taken_file(@journal.queues.next_id) is some(name) {
-    id = @journal.queues.next_id
-    event = documents.examine(@spool, @front_ends, id, name)
-    recorded = @journal.record(_ => event)
-    prove recorded == some(event)
-    startup.note_recorded(@spool, id)
-    @new_job.wake_all()
-  }
 }

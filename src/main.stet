@@ -15,6 +15,7 @@ import ./leases
 import ./owners { FrontEnds }
 import ./printer { Printer }
 import ./queues { FailureLimit }
+import ./recorder { Recorder }
 import ./reports
 import ./spool { Spool }
 import ./startup
@@ -135,7 +136,7 @@ fn run(folder: Spool, options: RunOptions) {
       })
     },
     () => {
-      intake.run(folder, journal, front_ends, new_job) catch e {
+      intake.run(folder, Recorder(folder, journal, front_ends, new_job)) catch e {
         intake_end.wake_all()  // After `cancel_siblings`, a failure no longer cancels that wait.
         fail e
       }
