@@ -7,6 +7,7 @@ import tasks
 import unix
 import ./arrivals { Arrivals }
 import ./drafts { Drafts }
+import ./identity { Identity }
 import ./recorder { Recorder }
 import ./spool { Spool }
 import ./unrenamed
@@ -39,7 +40,7 @@ type Intake {
   watch: file_watch.TreeWatch,
   arrivals: Arrivals = Arrivals.new(),
   drafts: Drafts = Drafts.new(),
-  files: Map<Text, unrenamed.Mark> = Map(),  // which file each final name's changes were about
+  files: Map<Text, Identity> = Map(),  // which file each final name's changes were about
   may_have_swap: Bool = false,
 }
 
@@ -175,13 +176,13 @@ fn Intake.identify(edit self, change: unix.ChangeKind, name: Str) {
   if name.is_empty() or arrivals.is_temporary(name) { return }
   if change is :created | :moved_here | :moved_away | :removed { @files.swap_remove(name) }
   if change is :created | :moved_here | :written and not @files.has(name) {
-    if unrenamed.look_at(@spool, name) is some(file) { @files[name] = file }
+    if identity.look_at(@spool, name) is some(file) { @files[name] = file }
   }
 }
 
 fn Intake.forget_replaced(edit self) {
   for name, earlier in copy @files {
-    if unrenamed.look_at(@spool, name) is some(now) and not earlier.is_outdated_by(now) { continue }
+    if identity.look_at(@spool, name) is some(now) and not earlier.is_outdated_by(now) { continue }
     @files.swap_remove(name)
     @drafts.forget(name)
     @arrivals.forget(name)

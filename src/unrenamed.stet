@@ -1,59 +1,16 @@
 // Remembers the files that were seen being written under their final names, since a listing can't
 // tell them from those that were renamed into place.
 //
-// Each has a mark under its name, which says which file it is. It doesn't say how the file looked,
-// since a chmod can leave the same trace as a rename away and back.
-import file_details
+// Each has a mark under its name, which holds the file's identity. It doesn't say how the file
+// looked, since a chmod can leave the same trace as a rename away and back.
 import io
-import json { Json }
-import ./leases
+import json
+import ./identity { Identity }
 import ./spool { Spool }
-
-pub data Mark {
-  inode: Int,
-  created: Int?,  // Inode numbers are reused at once. Not every disk gives a time of creation.
-}
-
-pub Mark is Json {
-  is_saved = true
-  removed = ["details", "changed"]
-}
-
-// Whether `now` is known to be another file.
-pub fn Mark.is_outdated_by(self, now: Mark) -> Bool {
-  // Whatever has been done to it, a file stays marked if it could be the same one.
-  claim if now.inode == @inode
-      and (now.created == @created or now.created is none or @created is none) {
-    not result
-  }
-
-  // One that the disk tells apart isn't held up.
-  claim if now.inode != @inode { result }
-  claim if @created is some(first) and now.created is some(second) and first != second { result }
-
-  if now.inode != @inode { return true }
-  @created is some(first) and now.created is some(second) and first != second
-}
-
-// Returns none for a file that's gone, or a folder.
-pub fn look_at(folder: Spool, name: Str) -> Mark? {
-  found = try file_details.metadata(folder.incoming_file(name), follow: false)
-  if found.kind is :folder { return none }
-  Mark { inode: found.inode, created: creation_time(folder, name) }
-}
-
-// Without this time, a new file may be taken for the marked one. That only leaves it waiting, so
-// any failure is passed over.
-fn creation_time(folder: Spool, name: Str) -> Int? {
-  incoming = io.Folder.open_to_read(folder.incoming()) catch _ { return none }
-  file = leases.open_within(leases.short_limit, () => incoming.open(name)) catch _ { return none }
-  :ok(identity) = FileInfo.id_of(file.handle) else return none
-  identity.created
-}
 
 // The mark is synced, since a power cut is just what leaves such a file half written.
 pub fn mark(folder: Spool, name: Str) {
-  now = look_at(folder, name) else return
+  now = identity.look_at(folder, name) else return
   log_ignored(name)
   io.save(folder.mark_file(name), json.encode(now))
 }
@@ -62,12 +19,12 @@ pub fn mark(folder: Spool, name: Str) {
 // that a change is read, another file may have been renamed there, and that mustn't get the mark.
 pub fn renew(folder: Spool, name: Str) -> ignorable Bool {
   claim if succeeds and not result {
-    last look_at(_, name) returned found
+    last identity.look_at(_, name) returned found
       and (found is none
         or (found is some(file) and last io.read returned held and not still_holds(held, file)))
   }
 
-  now = look_at(folder, name) else return false
+  now = identity.look_at(folder, name) else return false
   path = folder.mark_file(name)
   saved = io.read(path) catch io.Error { reason: :missing, .. } { [] }
   if not still_holds(saved, now) { return false }
@@ -116,11 +73,11 @@ pub fn review(folder: Spool) -> Set<Text> {
   marked
 }
 
-fn decode(saved: [u8]) -> Mark? {
-  json.decode_saved<Mark>(saved) catch _ { none }
+fn decode(saved: [u8]) -> Identity? {
+  json.decode_saved<Identity>(saved) catch _ { none }
 }
 
-fn still_holds(saved: [u8], now: Mark) -> Bool {
+fn still_holds(saved: [u8], now: Identity) -> Bool {
   claim if decode(saved) is some(held) { result == not held.is_outdated_by(now) }
 
   earlier = decode(saved) else {
