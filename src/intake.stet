@@ -5,9 +5,8 @@ import io
 import system
 import tasks
 import unix
-import ./arrivals { Arrivals }
-import ./drafts { Drafts }
-import ./identity { Identity }
+import ./identity
+import ./known_files { KnownFiles, is_temporary }
 import ./recorder { Recorder }
 import ./spool { Spool }
 import ./unrenamed
@@ -38,9 +37,7 @@ type Intake {
   spool: Spool,
   recorder: Recorder,
   watch: file_watch.TreeWatch,
-  arrivals: Arrivals = Arrivals.new(),
-  drafts: Drafts = Drafts.new(),
-  files: Map<Text, Identity> = Map(),  // which file each final name's changes were about
+  known: KnownFiles = KnownFiles.new(),
   may_have_swap: Bool = false,
 }
 
@@ -82,7 +79,7 @@ fn Intake.serve(edit self) {
     }
 
     if @take_arrivals() or @may_have_swap { continue }
-    @note_changes(if @arrivals.by_name.is_empty() { forever } else { recheck_interval })
+    @note_changes(if @known.arrivals.is_empty() { forever } else { recheck_interval })
   }
 }
 
@@ -137,7 +134,7 @@ fn is_loss(change: unix.Change) -> Bool { change.kind is :events_lost }
 // Returns how many there were.
 fn Intake.note_changes(edit self, wait: Duration, is_last: Bool = false) -> ignorable Size {
   // Each change is one that the system reported.
-  claim before Intake.note_change(_, kind, name) {
+  claim before Intake.note_change(_, kind, name, _) {
     last Intake.read_changes returned reported
       and reported.any(
         change => change.kind == kind and system.decode_file_name(change.name) == name
@@ -154,15 +151,12 @@ fn Intake.note_changes(edit self, wait: Duration, is_last: Bool = false) -> igno
   // These changes won't be reported again, so stopping mustn't keep a file from being marked.
   tasks.uncanceled(forever, () => {
     for change in changes {
-      name = system.decode_file_name(change.name)
-      @identify(change.kind, name)
-      @note_change(change.kind, name)  // This asks the drafts how things stood before the change.
-      @drafts.note(change.kind, name, change.move_id)
+      @note_change(change.kind, system.decode_file_name(change.name), change.move_id)
     }
 
     // Linux queues one report of a loss at a time, so more may have been lost up to the last read.
     if changes.any(is_loss) {
-      @drafts.note_loss()
+      @known.note_loss()
       @log_missed_closes()
     }
   })
@@ -171,49 +165,44 @@ fn Intake.note_changes(edit self, wait: Duration, is_last: Bool = false) -> igno
 }
 
 // What's known of a file outlasts lost changes, so it mustn't pass to another that got its name.
-fn Intake.identify(edit self, change: unix.ChangeKind, name: Str) {
-  if change is :events_lost { return @forget_replaced() }
-  if name.is_empty() or arrivals.is_temporary(name) { return }
-  if change is :created | :moved_here | :moved_away | :removed { @files.swap_remove(name) }
-  if change is :created | :moved_here | :written and not @files.has(name) {
-    if identity.look_at(@spool, name) is some(file) { @files[name] = file }
+fn Intake.forget_replaced(edit self) {
+  for name in @known.names() {
+    earlier = @known.identity_of(name) else continue
+    if identity.look_at(@spool, name) is some(now) and not earlier.is_outdated_by(now) { continue }
+    @known.forget(name)
   }
 }
 
-fn Intake.forget_replaced(edit self) {
-  for name, earlier in copy @files {
-    if identity.look_at(@spool, name) is some(now) and not earlier.is_outdated_by(now) { continue }
-    @files.swap_remove(name)
-    @drafts.forget(name)
-    @arrivals.forget(name)
+fn Intake.identify(edit self, name: Str) {
+  if @known.identity_of(name) is none and identity.look_at(@spool, name) is some(file) {
+    @known.set_identity(name, file)
   }
 }
 
 fn Intake.log_missed_closes(self) {
-  for name, arrival in @arrivals.by_name {
-    was_open = arrival.is_being_written or @drafts.is_open(name)
-    if was_open and @spool.is_open_for_writing(name) is none {
+  for name, _ in @known.arrivals {
+    if @known.seems_open(name) and @spool.is_open_for_writing(name) is none {
       Log.line("waiting for {name} to be closed or renamed, since its close may have been missed")
     }
   }
 }
 
-fn Intake.note_change(edit self, change: unix.ChangeKind, name: Str) {
+fn Intake.note_change(edit self, change: unix.ChangeKind, name: Str, move_id: Int) {
   // Unless changes were lost, only a rename makes a file arrive.
-  claim every other, _ in @arrivals.by_name {
-    (old @arrivals).by_name.has(other)
+  claim every other, _ in @known.arrivals {
+    (old @known).arrivals.has(other)
       or (other == name and change is :moved_here)
       or change is :events_lost
   }
 
   // A name that's gone or reused no longer counts, and nor is a write overlooked.
-  claim if change is :created | :removed | :moved_away { not @arrivals.by_name.has(name) }
-  claim if change is :written and @arrivals.by_name.has(name) { @arrivals.is_being_written(name) }
+  claim if change is :created | :removed | :moved_away { not @known.arrivals.has(name) }
+  claim if change is :written and @known.arrivals.has(name) { @known.seems_open(name) }
 
   // A file that's created or overwritten under a final name is marked, until it's renamed or gone.
-  spec is_in_place = change is :created or (change is :written and (old @drafts).is_submitted(name))
-  claim if succeeds and is_in_place and not name.is_empty() and not arrivals.is_temporary(name) {
-    unrenamed.mark(_, name) returned _ and not @arrivals.by_name.has(name)
+  spec is_in_place = change is :created or (change is :written and (old @known).is_submitted(name))
+  claim if succeeds and is_in_place and not name.is_empty() and not is_temporary(name) {
+    unrenamed.mark(_, name) returned _ and not @known.arrivals.has(name)
   }
 
   // Nothing else can give a mark to another file.
@@ -224,29 +213,32 @@ fn Intake.note_change(edit self, change: unix.ChangeKind, name: Str) {
       or (change is :events_lost and last unrenamed.renew(_, unmarked) returned false)
   }
 
-  had_arrived = @arrivals.by_name.has(name)
-  @arrivals.note(change, name)
+  had_arrived = @known.arrivals.has(name)
+  was_submitted = @known.is_submitted(name)
+  @known.note(change, name, move_id)
 
   // A swap is reported just like a rename there and back, but it leaves a file under the name.
   if change is :moved_away and had_arrived and @change_time(name) is not none {
     @may_have_swap = true
   }
 
-  if change is :events_lost { @list_incoming() }
+  if change is :events_lost {
+    @forget_replaced()
+    @list_incoming()
+  }
+
   if change is :watch_ended { fail io.error(@spool.incoming(), :missing) }
-  if name.is_empty() or arrivals.is_temporary(name) { return }
+  if name.is_empty() or is_temporary(name) { return }
+  if change is :created | :moved_here | :written { @identify(name) }
 
   match change {
     :created => unrenamed.mark(@spool, name)
+    :written => if was_submitted { unrenamed.mark(@spool, name) }
     :closed_after_write | :metadata_changed => {
       // A file that was swapped in hasn't arrived yet, and mustn't be marked meanwhile.
-      if not @arrivals.by_name.has(name) and not @may_have_swap { unrenamed.renew(@spool, name) }
+      if not @known.arrivals.has(name) and not @may_have_swap { unrenamed.renew(@spool, name) }
     }
     :moved_here | :moved_away | :removed => unrenamed.unmark(@spool, name)
-    :written => if @drafts.is_submitted(name) {
-      @arrivals.forget(name)
-      unrenamed.mark(@spool, name)
-    }
     :unreadable | :events_lost | :watch_ended => {}
   }
 }
@@ -262,7 +254,7 @@ fn Intake.list_incoming(edit self) {
   // A file that's marked as written in place isn't among them.
   claim if succeeds {
     last unrenamed.review returned marked
-      and every name, _ in @arrivals.by_name { not marked.has(name) }
+      and every name, _ in @known.arrivals { not marked.has(name) }
   }
 
   marked = unrenamed.review(@spool)
@@ -271,13 +263,13 @@ fn Intake.list_incoming(edit self) {
     if not marked.has(name) and @change_time(name) is some(changed) { found.push((changed, name)) }
   }
 
-  @arrivals.start_over(found.sorted().map(((_, name)) => copy name))
+  @known.start_over(found.sorted().map(((_, name)) => copy name))
 }
 
 // Returns whether it took any.
 fn Intake.take_arrivals(edit self) -> Bool {
   var has_taken = false
-  for name in @arrivals.oldest_first() {
+  for name in @known.oldest_first() {
     _lock = @recorder.reserve_number()
     @spool.make_job_folder(@recorder.next_id())
 
@@ -295,12 +287,9 @@ fn Intake.take_if_ready(edit self, name: Str) -> Bool {
   // Only a file that has arrived is taken, and only if it has just been found to be complete.
   claim before Spool.take_file(_, taken, _) {
     taken == name
-      and (old @arrivals).by_name.has(name)
+      and (old @known).arrivals.has(name)
       and last Spool.is_open_for_writing(_, name) returned is_open
-      and (is_open == false
-        or (is_open is none
-          and not (old @arrivals).is_being_written(name)
-          and not (old @drafts).is_open(name)))
+      and (is_open == false or (is_open is none and not (old @known).seems_open(name)))
   }
 
   // Its user can swap it until it's moved, so nothing waits for the disk before that.
@@ -309,23 +298,19 @@ fn Intake.take_if_ready(edit self, name: Str) -> Bool {
   }
 
   // Such a file is never passed over, and one arrival is only taken once.
-  claim if succeeds and (old @arrivals).by_name.has(name) {
+  claim if succeeds and (old @known).arrivals.has(name) {
     last Spool.is_open_for_writing(_, name) returned is_open
-      and result
-        == ((old @arrivals).is_ready(name, is_open)
-          and not (is_open is none and (old @drafts).is_open(name)))
+      and result == (old @known).may_take(name, is_open)
   }
 
   claim if succeeds and result {
-    Spool.take_file(_, name) called and not @arrivals.by_name.has(name)
+    Spool.take_file(_, name) called and not @known.arrivals.has(name)
   }
 
-  if not @arrivals.by_name.has(name) { return false }
-  is_open = @spool.is_open_for_writing(name)
-  if is_open is none and @drafts.is_open(name) { return false }
-  if not @arrivals.is_ready(name, is_open) { return false }
+  if not @known.arrivals.has(name) { return false }
+  if not @known.may_take(name, @spool.is_open_for_writing(name)) { return false }
 
-  @arrivals.forget(name)
+  @known.end_arrival(name)
   @spool.take_file(name, @recorder.next_id()) catch e {
     // One user's file mustn't stop the spooler, but a failing disk has to.
     if e.reason is not :missing | :denied { fail e }

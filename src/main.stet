@@ -6,11 +6,11 @@ import sockets
 import tasks
 import unix
 import ./admin
-import ./arrivals { Arrivals }
 import ./dispatch
 import ./fair_share { Weight }
 import ./intake
 import ./journal { Journal }
+import ./known_files { KnownFiles }
 import ./leases
 import ./owners { FrontEnds }
 import ./printer { Printer }
@@ -54,9 +54,9 @@ claim never uses io.rename except [
   Spool.bring_back,
 ]
 
-claim never uses Arrivals.note except [intake.Intake.note_change]
+claim never uses KnownFiles.note except [intake.Intake.note_change]
 claim never uses intake.Intake.note_change except [intake.Intake.note_changes]
-claim never uses Arrivals.start_over except [intake.Intake.list_incoming]
+claim never uses KnownFiles.start_over except [intake.Intake.list_incoming]
 
 // A mark only ends where the claims on these functions say.
 claim never uses unrenamed.unmark except [intake.Intake.note_change, unrenamed.review]
