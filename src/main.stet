@@ -19,6 +19,7 @@ import ./recorder { Recorder }
 import ./reports
 import ./spool { Spool }
 import ./startup
+import ./tracker { Tracker }
 import ./unrenamed
 
 // The printer command is only started by `print_next`, whose claims say when.
@@ -54,12 +55,12 @@ claim never uses io.rename except [
   Spool.bring_back,
 ]
 
-claim never uses KnownFiles.note except [intake.Intake.note_change]
-claim never uses intake.Intake.note_change except [intake.Intake.note_changes]
-claim never uses KnownFiles.start_over except [intake.Intake.list_incoming]
+claim never uses KnownFiles.note except [Tracker.note_change]
+claim never uses Tracker.note_change except [Tracker.note_batch]
+claim never uses KnownFiles.start_over except [Tracker.list_incoming]
 
 // A mark only ends where the claims on these functions say.
-claim never uses unrenamed.unmark except [intake.Intake.note_change, unrenamed.review]
+claim never uses unrenamed.unmark except [Tracker.note_change, unrenamed.review]
 
 // No user can hold the spooler up for long by making an open of their file wait.
 claim before io.Folder.open(_, _) inside leases.open_within { true }
