@@ -9,7 +9,7 @@ import ./tracker { Tracker }
 type Intake { spool: Spool, tracker: Tracker, recorder: Recorder }
 
 // Runs until the task is canceled.
-pub fn run(folder: Spool, recorder: Recorder) {
+pub fn run(folder: Spool, take recorder: Recorder) {
   {
     var intake = Intake { spool: folder, tracker: Tracker(folder), recorder }
 
